@@ -1,0 +1,15 @@
+# Notes
+
+## Open questions about the spec
+- **What does "how closely the words sit together" measure?** We take one occurrence of each word, as close as they can be chosen, and count the edges between the two that are farthest apart. Ties go to the shortest run of tokens that has every word, and then to document order.
+- **Is a descendant set aside if it has every word, but isn't of a permitted kind?** The spec only sets aside *answering* descendants, so it isn't, and its words count for the nearest permitted ancestor.
+- **What does a query with no words find?** Every node would hold "all" of them, which helps nobody, so it finds nothing.
+
+## Rules that must always hold
+1. Every answer contains all the words that I searched for.
+2. Every answer is of a kind that I permitted.
+3. An ancestor is an answer only if it still holds every word once its answering descendants are set aside.
+4. No node that meets those three rules is missed, and none is returned twice.
+5. An answer's pruned tree shows all its own matches and the nodes that connect them, and nothing else.
+6. Siblings in a pruned tree are in their original order.
+7. An answer whose words sit closer together never comes after one whose words are farther apart.
