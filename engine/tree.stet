@@ -31,9 +31,11 @@ pub type Tree { pub readonly nodes: List<FlatNode> }
 // A node whose children are being numbered.
 type Visit { id: NodeId, children: [Node], next_child: Size = 0 }
 
-// Keeps a stack of its own, since a document may be too deep to recurse over.
-pub fn Tree.new(root: Node) -> Tree {
+// Also returns each node's tokens, by its id. It keeps a stack of its own, since a document may be
+// too deep to recurse over.
+pub fn flatten(root: Node) -> (Tree, List<[Text]>) {
   var nodes: List<FlatNode> = [flat_node(root, parent: 0, sibling_index: 0)]
+  var tokens: List<[Text]> = [root.tokens]
   var open: List<Visit> = [Visit { id: 0, children: root.children }]
   while open.pop() is some(visit) {
     child = visit.children.get(visit.next_child) else {
@@ -44,9 +46,10 @@ pub fn Tree.new(root: Node) -> Tree {
     open.push(Visit { ..visit, next_child: visit.next_child + 1 })
     open.push(Visit { id: nodes.size, children: child.children })
     nodes.push(flat_node(child, parent: visit.id, sibling_index: visit.next_child))
+    tokens.push(child.tokens)
   }
 
-  Tree { nodes }
+  (Tree { nodes }, tokens)
 }
 
 // Its `end` is set once its descendants have been numbered.
