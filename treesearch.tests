@@ -1,0 +1,47 @@
+fn node(kind: Str, words: Str, take children: List<Node> = []) -> Node {
+  Node { kind, tokens: words.words().map(word => "{word}"), children }
+}
+
+fn paths_found(root: Node, query: Str, kinds: Str) -> List<List<Size>> {
+  index = Index(root)
+  index.search(query.words().list(), kinds.words().list()).map(id => index.path_to(id))
+}
+
+test "words in neighboring nodes are found at the tightest branch around them" {
+  coat = node("item", "", [node("note", "red"), node("note", "wool")])
+  root = node("shop", "", [node("aisle", "", [node("item", "red"), coat])])
+  expect paths_found(root, "red wool", "shop aisle item note") == [[0, 1]]
+}
+
+test "a branch of another kind passes its words up to the nearest permitted ancestor" {
+  root = node("shop", "", [node("item", "", [node("note", "red wool")])])
+  expect paths_found(root, "red wool", "shop item") == [[0]]
+  expect paths_found(root, "red wool", "shop") == [[]]
+  expect paths_found(root, "red wool", "aisle") == []
+}
+
+test "an ancestor needs every word outside its answering descendants" {
+  coat = node("item", "red wool")
+  expect paths_found(node("shop", "red", [coat]), "red wool", "shop item") == [[0]]
+  expect paths_found(node("shop", "red", [coat, node("item", "wool")]), "red wool", "shop item")
+    == [[], [0]]
+}
+
+test "all of an answering descendant is set aside, even the occurrences that it could spare" {
+  coat = node("item", "red wool", [node("note", "wool")])
+  expect paths_found(node("shop", "red", [coat]), "red wool", "shop item") == [[0]]
+}
+
+test "a descendant that has every word but doesn't answer isn't set aside" {
+  aisle = node("aisle", "", [node("item", "red wool"), node("note", "wool")])
+  expect paths_found(node("shop", "red", [aisle]), "red wool", "shop item") == [[], [0, 0]]
+}
+
+test "odd queries" {
+  root = node("item", "red wool")
+  expect paths_found(root, "red red", "item item") == [[]]
+  expect paths_found(root, "red silk", "item") == []
+  expect paths_found(root, "Red", "item") == []
+  expect paths_found(root, "", "item") == []
+  expect paths_found(root, "red", "") == []
+}
