@@ -1,0 +1,82 @@
+// Compares the package with the model, on many small documents.
+import random
+import treesearch { Index, Node }
+import ./model
+
+fn expect_agreement(root: Node, words: [Str], kinds: [Str]) {
+  index = Index(root)
+  expected = model.answers(model.locate(root), words, kinds)
+  expect index.search(words, kinds).map(id => index.path_to(id))
+    == expected.map(answer => answer.path)
+}
+
+// Each node after the root goes under the previous node or one of its ancestors, so any shape can
+// be made. `depths` has the root's 0 too.
+fn tree_of(nodes: [Node], depths: [Size]) -> Node {
+  var root = nodes[0], start = 1
+  while start < nodes.size {
+    var end = start + 1
+    while end < nodes.size and depths[end] > depths[start] { end += 1 }
+    root.children.push(tree_of(nodes[start..end], depths[start..end]))
+    start = end
+  }
+
+  root
+}
+
+const shapes_of_four: List<List<Size>> = [
+  [0, 1, 1, 1],
+  [0, 1, 1, 2],
+  [0, 1, 2, 1],
+  [0, 1, 2, 2],
+  [0, 1, 2, 3],
+]
+
+const token_sets: List<List<Text>> = [[], ["a"], ["b"], ["a", "b"]]
+
+test "every tree of four nodes, two kinds and two words" {
+  for depths in shapes_of_four {
+    // Each node takes three bits of the number: one for its kind, and two for its tokens.
+    for number in 0..1 << 12 {
+      nodes = List.filled_by(4, at => {
+        bits = (number >> (3 * at)) & 7
+        Node { kind: if bits < 4 { "item" } else { "note" }, tokens: token_sets[bits % 4] }
+      })
+
+      expect_agreement(tree_of(nodes, depths), ["a", "b"], ["item"])
+    }
+  }
+}
+
+const vocabulary: List<Str> = ["a", "b", "c", "d", "e"]
+const all_kinds: List<Str> = ["aisle", "item", "note"]
+
+fn picks(edit rng: random.Rng, from_list: [Str], count: Size) -> List<Text> {
+  List.filled_by(count, _ => "{from_list[rng.below(from_list.size)]}")
+}
+
+fn random_tree(edit rng: random.Rng) -> Node {
+  // These vary from tree to tree, so that some are deep, some bushy, and some have few words.
+  steepness = rng.below(4)
+  most_tokens = 1 + rng.below(3)
+  var nodes = List<Node>(), depths: List<Size> = [0]
+  for at in 0..1 + rng.below(40) {
+    tokens = picks(edit rng, vocabulary, rng.below(most_tokens + 1))
+    nodes.push(Node { kind: all_kinds[rng.below(all_kinds.size)], label: "#{at}", tokens })
+    depths.push(
+      if rng.below(4) < steepness { depths[at] + 1 } else { 1 + rng.below(depths[at] + 1) }
+    )
+  }
+
+  tree_of(nodes, depths)
+}
+
+test "random trees and queries" (seed: u32) {
+  var rng = random.new(seed)
+  root = random_tree(edit rng)
+  for word_count in 0..=5 {
+    words = picks(edit rng, vocabulary, word_count)
+    kinds = picks(edit rng, all_kinds, 1 + rng.below(3))
+    expect_agreement(root, words, kinds)
+  }
+}

@@ -1,0 +1,41 @@
+// A slow, plain search that's written from the spec's words. It works on whole paths, and calls
+// nothing of the package's.
+import treesearch { Node }
+
+pub data Located { path: List<Size>, kind: Text, label: Text, tokens: List<Text> }
+
+// Lists a branch's nodes in document order.
+pub fn locate(node: Node, path: [Size] = []) -> List<Located> {
+  var all: List<Located> = [
+    Located { path: copy path, kind: node.kind, label: node.label, tokens: node.tokens },
+  ]
+  for index, child in node.children { all.append(locate(child, path + [index])) }
+  all
+}
+
+fn is_within(path: [Size], ancestor: [Size]) -> Bool { path.first_items(ancestor.size) == ancestor }
+
+// `matching` has the nodes with a query word that are left once the answering descendants are set
+// aside.
+pub data Expected { path: List<Size>, matching: List<Located> }
+
+// Returns the answers in document order.
+pub fn answers(nodes: [Located], words: [Str], kinds: [Str]) -> List<Expected> {
+  var found = List<Expected>()
+  if words.is_empty() { return found }
+
+  for candidate in reverse nodes {
+    below = found.filter(answer => is_within(answer.path, candidate.path))
+    left = nodes.filter(
+      node => is_within(node.path, candidate.path)
+        and not below.any(answer => is_within(node.path, answer.path))
+    )
+
+    if kinds.has(candidate.kind) and words.all(word => left.any(node => node.tokens.has(word))) {
+      matching = left.filter(node => words.any(word => node.tokens.has(word)))
+      found.insert(0, Expected { path: candidate.path, matching })
+    }
+  }
+
+  found
+}
