@@ -5,10 +5,13 @@ pub module
 
 import ./engine/choosing { choose }
 import ./engine/postings { Postings }
+import ./engine/pruning { prune }
 import ./engine/tree { Tree, flatten }
 
 pub type Node = tree.Node
 pub type NodeId = tree.NodeId
+pub type Branch = pruning.Branch
+pub type Match = pruning.Match
 
 // A document that's ready to be searched. It keeps its own copy of what it needs.
 pub type Index { tree: Tree, postings: Postings }
@@ -19,15 +22,16 @@ pub fn Index.new(root: Node) -> Index {
 }
 
 // Returns each node that's of one of the `kinds`, and whose branch has all the `words` once the
-// branches of its answering descendants are set aside.
+// branches of its answering descendants are set aside. Each is pruned to what's left of its
+// matches.
 //
 // A word only matches a token that's exactly the same. A word that's repeated counts once, and a
 // query with no words finds nothing.
-pub fn Index.search(self, words: [Str], kinds: [Str]) -> List<NodeId> {
+pub fn Index.search(self, words: [Str], kinds: [Str]) -> List<Branch> {
   distinct_words = Set.of(words).keys()
   hits = @postings.hits(distinct_words)
   choices = choose(@tree, hits, distinct_words.size, Set.of(kinds.map(kind => "{kind}")))
-  choices.map(choice => choice.node).reversed()
+  choices.map(choice => prune(@tree, choice, distinct_words)).reversed()
 }
 
 // Returns which child to take at each level to get from the root to a node, counting from 0. The id

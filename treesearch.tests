@@ -4,7 +4,7 @@ fn node(kind: Str, words: Str, take children: List<Node> = []) -> Node {
 
 fn paths_found(root: Node, query: Str, kinds: Str) -> List<List<Size>> {
   index = Index(root)
-  index.search(query.words().list(), kinds.words().list()).map(id => index.path_to(id))
+  index.search(query.words().list(), kinds.words().list()).map(branch => index.path_to(branch.id))
 }
 
 test "words in neighboring nodes are found at the tightest branch around them" {
@@ -44,4 +44,30 @@ test "odd queries" {
   expect paths_found(root, "Red", "item") == []
   expect paths_found(root, "", "item") == []
   expect paths_found(root, "red", "") == []
+}
+
+// Writes each node as its index among its original siblings, its kind, its matches and its
+// children.
+fn sketch(branch: Branch) -> Text {
+  matches = branch.matches.map(found => " {found.word}@{found.position}").join("")
+  children = branch.children.map(child => " {sketch(child)}").join("")
+  "({branch.sibling_index} {branch.kind}{matches}{children})"
+}
+
+fn sketches(root: Node, query: Str, kinds: Str) -> List<Text> {
+  Index(root).search(query.words().list(), kinds.words().list()).map(sketch)
+}
+
+test "a pruned tree has the matches and what connects them, in their original order" {
+  fabric = node("list", "made of", [node("note", "silk"), node("note", "wool on wool")])
+  coat = node("item", "coat", [node("note", "new"), fabric, node("note", "dark red")])
+  expect sketches(coat, "red wool", "item")
+    == ["(0 item (1 list (1 note wool@0 wool@2)) (2 note red@1))"]
+}
+
+test "an ancestor's pruned tree leaves out its answering descendants" {
+  aisle = node("aisle", "", [node("item", "red wool")])
+  root = node("shop", "wool", [aisle, node("item", "red")])
+  expect sketches(root, "red wool", "shop item")
+    == ["(0 shop wool@0 (1 item red@0))", "(0 item red@0 wool@1)"]
 }

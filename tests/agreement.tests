@@ -1,13 +1,26 @@
 // Compares the package with the model, on many small documents.
 import random
-import treesearch { Index, Node }
+import treesearch { Branch, Index, Node }
 import ./model
 
 fn expect_agreement(root: Node, words: [Str], kinds: [Str]) {
   index = Index(root)
-  expected = model.answers(model.locate(root), words, kinds)
-  expect index.search(words, kinds).map(id => index.path_to(id))
-    == expected.map(answer => answer.path)
+  nodes = model.locate(root)
+  expected = model.answers(nodes, words, kinds)
+  found = index.search(words, kinds)
+  expect found.map(branch => index.path_to(branch.id)) == expected.map(answer => answer.path)
+  for at, answer in expected {
+    expect rows_of(found[at], answer.path) == model.pruned(nodes, answer, words)
+  }
+}
+
+fn rows_of(branch: Branch, path: [Size]) -> List<model.Row> {
+  matches: List<(Text, Int)> = branch.matches.map(found => (found.word, Int(found.position)))
+  var rows: List<model.Row> = [
+    model.Row { path: copy path, kind: branch.kind, label: branch.label, matches },
+  ]
+  for child in branch.children { rows.append(rows_of(child, path + [child.sibling_index])) }
+  rows
 }
 
 // Each node after the root goes under the previous node or one of its ancestors, so any shape can

@@ -39,3 +39,24 @@ pub fn answers(nodes: [Located], words: [Str], kinds: [Str]) -> List<Expected> {
 
   found
 }
+
+// What a pruned tree shows of one node. Each match is a word and its position among the tokens.
+pub data Row { path: List<Size>, kind: Text, label: Text, matches: List<(Text, Int)> }
+
+// Lists the nodes of an answer's pruned tree in document order.
+pub fn pruned(nodes: [Located], answer: Expected, words: [Str]) -> List<Row> {
+  var rows = List<Row>()
+  for node in nodes {
+    leads_to_match = answer.matching.any(matching => is_within(matching.path, node.path))
+    if not (is_within(node.path, answer.path) and leads_to_match) { continue }
+
+    var matches = List<(Text, Int)>()
+    for position, token in node.tokens {
+      if words.has(token) { matches.push((token, position)) }
+    }
+
+    rows.push(Row { path: node.path, kind: node.kind, label: node.label, matches })
+  }
+
+  rows
+}
