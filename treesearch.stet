@@ -1,9 +1,10 @@
 // Keyword search inside trees. It finds the smallest parts of a nested document that contain all
-// the query words.
+// the query words, and ranks them by how closely the words sit together.
 
 pub module
 
 import ./engine/choosing { choose }
+import ./engine/closeness
 import ./engine/postings { Postings }
 import ./engine/pruning { prune }
 import ./engine/tree { Tree, flatten }
@@ -12,6 +13,14 @@ pub type Node = tree.Node
 pub type NodeId = tree.NodeId
 pub type Branch = pruning.Branch
 pub type Match = pruning.Match
+
+pub data Answer {
+  // The answering node, pruned to its matches and the nodes that connect them.
+  branch: Branch,
+  // Takes the closest set of matches that has every word, and counts the edges between its two
+  // farthest. It's 0 if one node has every word, 1 for a parent and its child, and 2 for siblings.
+  spread: Size,
+}
 
 // A document that's ready to be searched. It keeps its own copy of what it needs.
 pub type Index { tree: Tree, postings: Postings }
@@ -25,13 +34,21 @@ pub fn Index.new(root: Node) -> Index {
 // branches of its answering descendants are set aside. Each is pruned to what's left of its
 // matches.
 //
+// The answers with the least spread come first, and ties are in document order.
+//
 // A word only matches a token that's exactly the same. A word that's repeated counts once, and a
 // query with no words finds nothing.
-pub fn Index.search(self, words: [Str], kinds: [Str]) -> List<Branch> {
+pub fn Index.search(self, words: [Str], kinds: [Str]) -> List<Answer> {
   distinct_words = Set.of(words).keys()
   hits = @postings.hits(distinct_words)
   choices = choose(@tree, hits, distinct_words.size, Set.of(kinds.map(kind => "{kind}")))
-  choices.map(choice => prune(@tree, choice, distinct_words)).reversed()
+  var answers = choices.map(choice => Answer {
+    branch: prune(@tree, choice, distinct_words),
+    spread: closeness.spread(@tree, choice, distinct_words.size),
+  })
+
+  answers.sort_by(answer => (answer.spread, answer.branch.id))
+  answers
 }
 
 // Returns which child to take at each level to get from the root to a node, counting from 0. The id

@@ -4,7 +4,8 @@ fn node(kind: Str, words: Str, take children: List<Node> = []) -> Node {
 
 fn paths_found(root: Node, query: Str, kinds: Str) -> List<List<Size>> {
   index = Index(root)
-  index.search(query.words().list(), kinds.words().list()).map(branch => index.path_to(branch.id))
+  index.search(query.words().list(), kinds.words().list())
+    .map(answer => index.path_to(answer.branch.id))
 }
 
 test "words in neighboring nodes are found at the tightest branch around them" {
@@ -24,7 +25,7 @@ test "an ancestor needs every word outside its answering descendants" {
   coat = node("item", "red wool")
   expect paths_found(node("shop", "red", [coat]), "red wool", "shop item") == [[0]]
   expect paths_found(node("shop", "red", [coat, node("item", "wool")]), "red wool", "shop item")
-    == [[], [0]]
+    == [[0], []]
 }
 
 test "all of an answering descendant is set aside, even the occurrences that it could spare" {
@@ -34,7 +35,7 @@ test "all of an answering descendant is set aside, even the occurrences that it 
 
 test "a descendant that has every word but doesn't answer isn't set aside" {
   aisle = node("aisle", "", [node("item", "red wool"), node("note", "wool")])
-  expect paths_found(node("shop", "red", [aisle]), "red wool", "shop item") == [[], [0, 0]]
+  expect paths_found(node("shop", "red", [aisle]), "red wool", "shop item") == [[0, 0], []]
 }
 
 test "odd queries" {
@@ -55,7 +56,9 @@ fn sketch(branch: Branch) -> Text {
 }
 
 fn sketches(root: Node, query: Str, kinds: Str) -> List<Text> {
-  Index(root).search(query.words().list(), kinds.words().list()).map(sketch)
+  Index(root)
+    .search(query.words().list(), kinds.words().list())
+    .map(answer => sketch(answer.branch))
 }
 
 test "a pruned tree has the matches and what connects them, in their original order" {
@@ -69,5 +72,23 @@ test "an ancestor's pruned tree leaves out its answering descendants" {
   aisle = node("aisle", "", [node("item", "red wool")])
   root = node("shop", "wool", [aisle, node("item", "red")])
   expect sketches(root, "red wool", "shop item")
-    == ["(0 shop wool@0 (1 item red@0))", "(0 item red@0 wool@1)"]
+    == ["(0 item red@0 wool@1)", "(0 shop wool@0 (1 item red@0))"]
+}
+
+fn ranking(items: List<Node>) -> List<(Size, Size)> {
+  answers = Index(node("shop", "", items)).search(["red", "wool"], ["item"])
+  answers.map(answer => (answer.branch.sibling_index, answer.spread))
+}
+
+test "the answer whose words are fewer edges apart comes first" {
+  cousins = node("item", "", [node("list", "", [node("note", "red")]), node("note", "wool")])
+  siblings = node("item", "", [node("note", "red"), node("note", "wool")])
+  parent_and_child = node("item", "red", [node("note", "wool")])
+  expect ranking([cousins, siblings, parent_and_child, node("item", "red wool"), siblings])
+    == [(3, 0), (2, 1), (1, 2), (4, 2), (0, 3)]
+}
+
+test "words that are close count as close however deep they are, and whatever other matches there are" {
+  deep = node("list", "", [node("list", "", [node("note", "red", [node("note", "wool")])])])
+  expect ranking([node("item", "", [node("note", "red"), node("note", "wool"), deep])]) == [(0, 1)]
 }

@@ -6,11 +6,12 @@ import ./model
 fn expect_agreement(root: Node, words: [Str], kinds: [Str]) {
   index = Index(root)
   nodes = model.locate(root)
-  expected = model.answers(nodes, words, kinds)
+  expected = model.answers(nodes, words, kinds).sorted_by(answer => model.spread(answer, words))
   found = index.search(words, kinds)
-  expect found.map(branch => index.path_to(branch.id)) == expected.map(answer => answer.path)
+  expect found.map(answer => index.path_to(answer.branch.id)) == expected.map(answer => answer.path)
   for at, answer in expected {
-    expect rows_of(found[at], answer.path) == model.pruned(nodes, answer, words)
+    expect rows_of(found[at].branch, answer.path) == model.pruned(nodes, answer, words)
+    expect found[at].spread == model.spread(answer, words)
   }
 }
 

@@ -60,3 +60,28 @@ pub fn pruned(nodes: [Located], answer: Expected, words: [Str]) -> List<Row> {
 
   rows
 }
+
+fn edges_between(a: [Size], b: [Size]) -> Int {
+  var shared = 0
+  while shared < min(a.size, b.size) and a[shared] == b[shared] { shared += 1 }
+  a.size + b.size - 2 * shared
+}
+
+// Tries every way to pick a node for each of the words that are left.
+fn fit_within(edges: Int, words: [Str], nodes: [Located]) -> Bool {
+  word = words.first() else return true
+  nodes.any(
+    picked => picked.tokens.has(word)
+      and fit_within(
+        edges,
+        words[1..],
+        nodes.filter(node => edges_between(node.path, picked.path) <= edges),
+      )
+  )
+}
+
+pub fn spread(answer: Expected, words: [Str]) -> Int {
+  var edges = 0
+  while not fit_within(edges, words, answer.matching) { edges += 1 }
+  edges
+}

@@ -1,0 +1,67 @@
+// Measures how closely the words of an answer sit together.
+import ./choosing { Choice }
+import ./paths { Stop, walk_back }
+import ./tree { Tree }
+
+// Takes one hit of each word, and counts the edges between the two that are farthest apart. Returns
+// the least that this can be.
+//
+// It doesn't try each combination of hits. In a tree, some nodes are all within d edges of each
+// other exactly when they're all within d/2 of one center, which is a node or the middle of an
+// edge. So it tries each center, with each word's nearest hit.
+pub fn spread(tree: Tree, choice: Choice, word_count: Size) -> Size {
+  stops = walk_back(tree, choice.node, choice.hits)
+  parents = parents_of(tree, stops)
+
+  // The width that takes in the words so far, around each stop and around the edge above it.
+  var around_node = List.filled(stops.size, 0), around_edge = List.filled(stops.size, 0)
+  for holders in holders_by_word(stops, word_count) {
+    distances = distances_to(holders, parents)
+    for at, distance in distances {
+      around_node[at] = max(around_node[at], 2 * distance)
+      around_edge[at] = max(around_edge[at], 2 * min(distance, distances[parents[at]]) + 1)
+    }
+  }
+
+  (around_node + around_edge).min() else panic("an answer has at least one hit")
+}
+
+// Returns the index of each stop's parent. The last stop is the top, and counts as its own parent.
+fn parents_of(tree: Tree, stops: [Stop]) -> List<Size> {
+  var parents = List<Size>(), waiting = List<Size>()
+  for at, stop in stops {
+    while waiting.last() is some(child) and stops[child].node < tree.nodes[stop.node].end {
+      parents[child] = at
+      _ = waiting.pop()
+    }
+
+    parents.push(at)
+    waiting.push(at)
+  }
+
+  parents
+}
+
+// Returns the indexes of the stops that have each word.
+fn holders_by_word(stops: [Stop], word_count: Size) -> List<List<Size>> {
+  var holders = List.filled(word_count, List<Size>())
+  for at, stop in stops {
+    for hit in stop.hits { holders[hit.word].push(at) }
+  }
+
+  holders
+}
+
+// Returns how many edges each stop is from the nearest of the holders. A shortest route goes up and
+// then down, so one pass in each direction finds it.
+fn distances_to(holders: [Size], parents: [Size]) -> List<Int> {
+  longer_than_any_route = parents.size
+  var distances = List<Int>.filled(parents.size, longer_than_any_route)
+  for at in holders { distances[at] = 0 }
+  for at, parent in parents {
+    distances[parent] = min(distances[parent], distances[at] + 1)
+  }
+
+  for at, parent in reverse parents { distances[at] = min(distances[at], distances[parent] + 1) }
+  distances
+}
