@@ -20,6 +20,9 @@ pub data Answer {
   // Takes the closest set of matches that has every word, and counts the edges between its two
   // farthest. It's 0 if one node has every word, 1 for a parent and its child, and 2 for siblings.
   spread: Size,
+  // The length of the shortest run of tokens that has a match of every word, when the document is
+  // read in order. The words may be in any order.
+  span: Size,
 }
 
 // A document that's ready to be searched. It keeps its own copy of what it needs.
@@ -34,7 +37,8 @@ pub fn Index.new(root: Node) -> Index {
 // branches of its answering descendants are set aside. Each is pruned to what's left of its
 // matches.
 //
-// The answers with the least spread come first, and ties are in document order.
+// The answers with the least spread come first. Ties go to the least span, and then to document
+// order.
 //
 // A word only matches a token that's exactly the same. A word that's repeated counts once, and a
 // query with no words finds nothing.
@@ -45,9 +49,10 @@ pub fn Index.search(self, words: [Str], kinds: [Str]) -> List<Answer> {
   var answers = choices.map(choice => Answer {
     branch: prune(@tree, choice, distinct_words),
     spread: closeness.spread(@tree, choice, distinct_words.size),
+    span: closeness.span(@tree, choice.hits, distinct_words.size),
   })
 
-  answers.sort_by(answer => (answer.spread, answer.branch.id))
+  answers.sort_by(answer => (answer.spread, answer.span, answer.branch.id))
   answers
 }
 

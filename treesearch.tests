@@ -92,3 +92,16 @@ test "words that are close count as close however deep they are, and whatever ot
   deep = node("list", "", [node("list", "", [node("note", "red", [node("note", "wool")])])])
   expect ranking([node("item", "", [node("note", "red"), node("note", "wool"), deep])]) == [(0, 1)]
 }
+
+test "among equal spreads, the answer with fewer tokens between its words comes first" {
+  root = node("shop", "", [
+    node("item", "red silk with a wool lining"),
+    node("item", "", [node("note", "red"), node("note", "warm and soft"), node("note", "wool")]),
+    node("item", "", [node("note", "dark red"), node("note", "wool coat")]),
+    node("item", "red hat of soft wool red"),
+  ])
+
+  answers = Index(root).search(["red", "wool"], ["item"])
+  expect answers.map(answer => (answer.branch.sibling_index, answer.spread, answer.span))
+    == [(3, 0, 2), (0, 0, 5), (2, 2, 2), (1, 2, 5)]
+}

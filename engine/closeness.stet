@@ -1,6 +1,7 @@
 // Measures how closely the words of an answer sit together.
 import ./choosing { Choice }
 import ./paths { Stop, walk_back }
+import ./postings { Hit }
 import ./tree { Tree }
 
 // Takes one hit of each word, and counts the edges between the two that are farthest apart. Returns
@@ -65,3 +66,27 @@ fn distances_to(holders: [Size], parents: [Size]) -> List<Int> {
   for at, parent in reverse parents { distances[at] = min(distances[at], distances[parent] + 1) }
   distances
 }
+
+// Returns the length of the shortest run of the document's tokens that has a hit of every word.
+pub fn span(tree: Tree, hits: [Hit], word_count: Size) -> Size {
+  // The run goes from hits[first] to `last`, and `counts` says how often it has each word.
+  var counts = List.filled(word_count, 0), missing = word_count, first = 0
+  var shortest: Size? = none
+  for last in hits {
+    if counts[last.word] == 0 { missing -= 1 }
+    counts[last.word] += 1
+    while counts[hits[first].word] > 1 {
+      counts[hits[first].word] -= 1
+      first += 1
+    }
+
+    if missing == 0 {
+      length = token_number(tree, last) - token_number(tree, hits[first]) + 1
+      shortest = min(shortest else length, length)
+    }
+  }
+
+  shortest else panic("an answer has every word")
+}
+
+fn token_number(tree: Tree, hit: Hit) -> Int { tree.nodes[hit.node].tokens_before + hit.position }

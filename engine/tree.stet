@@ -24,6 +24,8 @@ pub data FlatNode {
   sibling_index: Size,
   // The first id after this node's branch.
   end: NodeId,
+  // How many tokens all the earlier nodes have.
+  tokens_before: Size,
 }
 
 pub type Tree { pub readonly nodes: List<FlatNode> }
@@ -34,8 +36,8 @@ type Visit { id: NodeId, children: [Node], next_child: Size = 0 }
 // Also returns each node's tokens, by its id. It keeps a stack of its own, since a document may be
 // too deep to recurse over.
 pub fn flatten(root: Node) -> (Tree, List<[Text]>) {
-  var nodes: List<FlatNode> = [flat_node(root, parent: 0, sibling_index: 0)]
-  var tokens: List<[Text]> = [root.tokens]
+  var nodes: List<FlatNode> = [flat_node(root, parent: 0, sibling_index: 0, tokens_before: 0)]
+  var tokens: List<[Text]> = [root.tokens], token_count = root.tokens.size
   var open: List<Visit> = [Visit { id: 0, children: root.children }]
   while open.pop() is some(visit) {
     child = visit.children.get(visit.next_child) else {
@@ -45,16 +47,24 @@ pub fn flatten(root: Node) -> (Tree, List<[Text]>) {
 
     open.push(Visit { ..visit, next_child: visit.next_child + 1 })
     open.push(Visit { id: nodes.size, children: child.children })
-    nodes.push(flat_node(child, parent: visit.id, sibling_index: visit.next_child))
+    nodes.push(
+      flat_node(
+        child,
+        parent: visit.id,
+        sibling_index: visit.next_child,
+        tokens_before: token_count,
+      )
+    )
     tokens.push(child.tokens)
+    token_count += child.tokens.size
   }
 
   (Tree { nodes }, tokens)
 }
 
 // Its `end` is set once its descendants have been numbered.
-fn flat_node(node: Node, parent: NodeId, sibling_index: Size) -> FlatNode {
-  FlatNode { kind: node.kind, label: node.label, parent, sibling_index, end: 0 }
+fn flat_node(node: Node, parent: NodeId, sibling_index: Size, tokens_before: Size) -> FlatNode {
+  FlatNode { kind: node.kind, label: node.label, parent, sibling_index, end: 0, tokens_before }
 }
 
 pub fn Tree.path_to(self, id: NodeId) -> List<Size> {

@@ -6,12 +6,14 @@ import ./model
 fn expect_agreement(root: Node, words: [Str], kinds: [Str]) {
   index = Index(root)
   nodes = model.locate(root)
-  expected = model.answers(nodes, words, kinds).sorted_by(answer => model.spread(answer, words))
+  expected = model.answers(nodes, words, kinds)
+    .sorted_by(answer => (model.spread(answer, words), model.span(nodes, answer, words)))
   found = index.search(words, kinds)
   expect found.map(answer => index.path_to(answer.branch.id)) == expected.map(answer => answer.path)
   for at, answer in expected {
     expect rows_of(found[at].branch, answer.path) == model.pruned(nodes, answer, words)
     expect found[at].spread == model.spread(answer, words)
+    expect found[at].span == model.span(nodes, answer, words)
   }
 }
 

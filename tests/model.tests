@@ -85,3 +85,22 @@ pub fn spread(answer: Expected, words: [Str]) -> Int {
   while not fit_within(edges, words, answer.matching) { edges += 1 }
   edges
 }
+
+// Tries every run of tokens, from the shortest up.
+pub fn span(nodes: [Located], answer: Expected, words: [Str]) -> Int {
+  // The tokens of other nodes take up room, but don't match.
+  var stream = List<Text>()
+  for node in nodes {
+    for token in node.tokens {
+      stream.push(if answer.matching.has(node) { token } else { "" })
+    }
+  }
+
+  for length in 1..=stream.size {
+    for start in 0..=stream.size - length {
+      if words.all(word => stream[start..start + length].has(word)) { return length }
+    }
+  }
+
+  panic("an answer has every word")
+}
