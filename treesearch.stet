@@ -3,7 +3,7 @@
 
 pub module
 
-import ./engine/choosing { choose }
+import ./engine/choosing { Choice, choose }
 import ./engine/closeness
 import ./engine/postings { Postings }
 import ./engine/pruning { prune }
@@ -38,23 +38,31 @@ pub fn Index.new(root: Node) -> Index {
 // matches.
 //
 // The answers with the least spread come first. Ties go to the least span, and then to document
-// order.
+// order. With a `limit`, only that many of the best are returned.
 //
 // A word only matches a token that's exactly the same. A word that's repeated counts once, and a
 // query with no words finds nothing.
-pub fn Index.search(self, words: [Str], kinds: [Str]) -> List<Answer> {
+pub fn Index.search(self, words: [Str], kinds: [Str], limit: Size? = none) -> List<Answer> {
   distinct_words = Set.of(words).keys()
   hits = @postings.hits(distinct_words)
   choices = choose(@tree, hits, distinct_words.size, Set.of(kinds.map(kind => "{kind}")))
-  var answers = choices.map(choice => Answer {
-    branch: prune(@tree, choice, distinct_words),
+  var ranking = choices.map(choice => Ranked {
+    choice,
     spread: closeness.spread(@tree, choice, distinct_words.size),
     span: closeness.span(@tree, choice.hits, distinct_words.size),
   })
 
-  answers.sort_by(answer => (answer.spread, answer.span, answer.branch.id))
-  answers
+  ranking.sort_by(ranked => (ranked.spread, ranked.span, ranked.choice.node))
+  if limit is some(most) { ranking.truncate(most) }
+  ranking.map(ranked => Answer {
+    branch: prune(@tree, ranked.choice, distinct_words),
+    spread: ranked.spread,
+    span: ranked.span,
+  })
 }
+
+// An answer whose pruned tree hasn't been built, since it may be past the limit.
+type Ranked { choice: read Choice, spread: Size, span: Size }
 
 // Returns which child to take at each level to get from the root to a node, counting from 0. The id
 // has to come from this index.

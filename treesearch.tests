@@ -105,3 +105,12 @@ test "among equal spreads, the answer with fewer tokens between its words comes 
   expect answers.map(answer => (answer.branch.sibling_index, answer.spread, answer.span))
     == [(3, 0, 2), (0, 0, 5), (2, 2, 2), (1, 2, 5)]
 }
+
+test "a limit keeps the best answers, and those that it drops are still set aside" {
+  far = node("item", "", [node("note", "red"), node("note", "wool")])
+  index = Index(node("shop", "", [far, node("item", "red wool"), far]))
+  all = index.search(["red", "wool"], ["shop", "item"])
+  expect all.map(answer => answer.branch.sibling_index) == [1, 0, 2]
+  limit = each(0..=4)
+  expect index.search(["red", "wool"], ["shop", "item"], limit) == all.first_items(limit)
+}
