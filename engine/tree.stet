@@ -29,6 +29,23 @@ pub data FlatNode {
 }
 
 pub type Tree { pub readonly nodes: List<FlatNode> }
+  // The root's branch is the whole document.
+  claim @nodes.size > 0 and @nodes[0].end == @nodes.size
+  claim every id, node in @nodes { id < node.end <= @nodes.size }
+  // A node's parent is the last node before it whose branch it's in, and branches nest.
+  claim every id, node in @nodes {
+    id == 0 or (node.parent < id and id < @nodes[node.parent].end)
+  }
+  claim every id, node in @nodes {
+    every above in 0..id {
+      if id < @nodes[above].end { above <= node.parent and node.end <= @nodes[above].end }
+    }
+  }
+
+// Whether a node is `top` or one of its descendants.
+pub spec fn Tree.is_within(self, node: Int, top: Int) -> Bool {
+  0 <= top < @nodes.size and top <= node < @nodes[top].end
+}
 
 // A node whose children are being numbered.
 type Visit { id: NodeId, children: [Node], next_child: Size = 0 }
@@ -36,10 +53,46 @@ type Visit { id: NodeId, children: [Node], next_child: Size = 0 }
 // Also returns each node's tokens, by its id. It keeps a stack of its own, since a document may be
 // too deep to recurse over.
 pub fn flatten(root: Node) -> (Tree, List<[Text]>) {
+  claim result.1.size == result.0.nodes.size
+
   var nodes: List<FlatNode> = [flat_node(root, parent: 0, sibling_index: 0, tokens_before: 0)]
   var tokens: List<[Text]> = [root.tokens], token_count = root.tokens.size
   var open: List<Visit> = [Visit { id: 0, children: root.children }]
   while open.pop() is some(visit) {
+    invariant tokens.size == nodes.size > 0
+
+    // The open nodes are a path from the root, and are the only ones that have no end yet.
+    invariant if open.is_empty() { nodes[0].end == nodes.size } else { open[0].id == 0 }
+    invariant every held in open { held.id < nodes.size and nodes[held.id].end == 0 }
+    invariant every j in 0..open.size {
+      every i in 0..j { open[i].id < open[j].id }
+    }
+
+    invariant every id, node in nodes {
+      if node.end == 0 {
+        any held in open { held.id == id }
+      } else {
+        id < node.end <= nodes.size
+      }
+    }
+
+    // Tree's claims hold so far, if an open node's branch is taken to have no end.
+    invariant every id, node in nodes {
+      id == 0 or (node.parent < id and (nodes[node.parent].end == 0 or id < nodes[node.parent].end))
+    }
+
+    invariant every id, node in nodes {
+      every above in 0..id {
+        if nodes[above].end == 0 or id < nodes[above].end { above <= node.parent }
+      }
+    }
+
+    invariant every id, node in nodes {
+      every above in 0..id {
+        if id < nodes[above].end { 0 < node.end <= nodes[above].end }
+      }
+    }
+
     child = visit.children.get(visit.next_child) else {
       nodes[visit.id].end = nodes.size
       continue
