@@ -3,7 +3,7 @@
 
 pub module
 
-import ./engine/choosing { Choice, choose }
+import ./engine/choosing { Choice, Query, choose }
 import ./engine/closeness
 import ./engine/postings { Postings }
 import ./engine/pruning { prune }
@@ -27,6 +27,11 @@ pub data Answer {
 
 // A document that's ready to be searched. It keeps its own copy of what it needs.
 pub type Index { tree: Tree, postings: Postings }
+  claim every node: NodeId {
+    every token: Text {
+      if @postings.has_token(node, token) { node < @tree.nodes.size }
+    }
+  }
 
 pub fn Index.new(root: Node) -> Index {
   (flat_tree, tokens) = flatten(root)
@@ -43,9 +48,16 @@ pub fn Index.new(root: Node) -> Index {
 // A word only matches a token that's exactly the same. A word that's repeated counts once, and a
 // query with no words finds nothing.
 pub fn Index.search(self, words: [Str], kinds: [Str], limit: Size? = none) -> List<Answer> {
+  if words.is_empty() { return [] }
+
   distinct_words = Set.of(words).keys()
-  hits = @postings.hits(distinct_words)
-  choices = choose(@tree, hits, distinct_words.size, Set.of(kinds.map(kind => "{kind}")))
+  query = Query {
+    hits: @postings.hits(distinct_words),
+    word_count: distinct_words.size,
+    kinds: Set.of(kinds.map(kind => "{kind}")),
+  }
+
+  choices = choose(@tree, query)
   var ranking = choices.map(choice => Ranked {
     choice,
     spread: closeness.spread(@tree, choice, distinct_words.size),

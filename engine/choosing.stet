@@ -1,26 +1,174 @@
 // Decides which nodes answer a query.
-import ./paths { walk_back }
-import ./postings { Hit }
+import ./paths { Stop, leads_to_hit, walk_back }
+import ./postings { Hit, are_in_order }
 import ./tree { NodeId, Tree }
 import ./unclaimed { Unclaimed }
+
+// `hits` has the occurrences of its words, and `kinds` has the kinds of node that may answer.
+pub data Query { hits: List<Hit>, word_count: Size, kinds: Set<Text> }
 
 // A node that answers, with the hits in its branch that no answering descendant has claimed. Those
 // are in document order.
 pub data Choice { node: NodeId, hits: List<Hit> }
 
-// Returns the nodes that answer, from the last to the first. `hits` has to be in document order.
+// Returns the nodes that answer, from the last to the first.
 //
 // It walks backward through the document, so that a node's descendants have claimed their hits
 // before the node is judged, and it only visits the paths that lead to hits.
-pub fn choose(tree: Tree, hits: [Hit], word_count: Size, kinds: Set<Text>) -> List<Choice> {
-  var choices = List<Choice>(), unclaimed = Unclaimed(word_count)
-  for stop in walk_back(tree, 0, hits) {
-    for hit in reverse stop.hits { unclaimed.push(hit) }
-    node = tree.nodes[stop.node]
-    if unclaimed.has_every_word_before(node.end) and kinds.has(node.kind) {
-      choices.push(Choice { node: stop.node, hits: unclaimed.take_before(node.end) })
+pub fn choose(tree: Tree, query: Query) -> List<Choice> {
+  proved require are_in_order(query.hits) and query.word_count > 0
+  proved require every hit in query.hits {
+    hit.node < tree.nodes.size and hit.word < query.word_count
+  }
+
+  claim are_last_first(result)
+  claim every choice in result { is_sound(tree, query, result, choice) }
+  claim misses_none_from(tree, query, result, 0)
+
+  var choices = List<Choice>(), unclaimed = Unclaimed(query.word_count)
+  stops = walk_back(tree, 0, query.hits)
+  for at, stop in stops {
+    invariant unclaimed.word_count() == query.word_count and are_last_first(choices)
+    invariant every choice in choices { choice.node >= reached(tree, stops, at) }
+    invariant every choice in choices { is_sound(tree, query, choices, choice) }
+    invariant misses_none_from(tree, query, choices, reached(tree, stops, at))
+    invariant are_unclaimed_from(tree, query, choices, unclaimed.hits(), reached(tree, stops, at))
+
+    // The nodes that the walk skipped have no hit in their branches.
+    prove every skipped in stop.node + 1..reached(tree, stops, at) {
+      not leads_to_hit(tree, skipped, query.hits)
     }
+
+    prove every hit in query.hits {
+      tree.is_within(hit.node, hit.node) and leads_to_hit(tree, hit.node, query.hits)
+    }
+
+    prove misses_none_from(tree, query, choices, stop.node + 1)
+    prove every hit in query.hits {
+      hit.node <= stop.node or hit.node >= reached(tree, stops, at)
+    }
+
+    unclaimed.push_all(stop.hits)
+    prove are_unclaimed_from(tree, query, choices, unclaimed.hits(), stop.node)
+    judge(tree, query, stop.node, edit unclaimed, edit choices)
   }
 
   choices
+}
+
+// Adds a node to the choices if it answers, and has it claim its hits.
+fn judge(
+  tree: Tree,
+  query: Query,
+  id: NodeId,
+  edit unclaimed: Unclaimed,
+  edit choices: List<Choice>,
+) {
+  proved require id < tree.nodes.size and unclaimed.word_count() == query.word_count
+  proved require are_last_first(choices) and every choice in choices { choice.node > id }
+  proved require every choice in choices { is_sound(tree, query, choices, choice) }
+  proved require misses_none_from(tree, query, choices, id + 1)
+  proved require are_unclaimed_from(tree, query, choices, unclaimed.hits(), id)
+  claim unclaimed.word_count() == query.word_count
+  claim are_last_first(choices) and every choice in choices { choice.node >= id }
+  claim every choice in choices { is_sound(tree, query, choices, choice) }
+  claim misses_none_from(tree, query, choices, id)
+  claim are_unclaimed_from(tree, query, choices, unclaimed.hits(), id)
+
+  node = tree.nodes[id]
+  prove every hit: Hit {
+    (unclaimed.hits().has(hit) and hit.node < node.end)
+      == (query.hits.has(hit) and is_left_to(tree, choices, hit.node, id))
+  }
+
+  if unclaimed.has_every_word_before(node.end) and query.kinds.has(node.kind) {
+    choice = Choice { node: id, hits: unclaimed.take_before(node.end) }
+    prove is_sound(tree, query, choices, choice)
+    proof earlier_choice_changes_nothing(tree, query, choices, choice)
+    choices.push(choice)
+  }
+}
+
+// Whether a node is in the branch of an answer that comes after `top`.
+pub spec fn is_set_aside(tree: Tree, choices: [Choice], node: Int, top: Int) -> Bool {
+  any choice in choices { choice.node > top and tree.is_within(node, choice.node) }
+}
+
+// Whether a node is in the branch of `top`, and not in that of an answering descendant.
+pub spec fn is_left_to(tree: Tree, choices: [Choice], node: Int, top: Int) -> Bool {
+  tree.is_within(node, top) and not is_set_aside(tree, choices, node, top)
+}
+
+pub spec fn qualifies(tree: Tree, query: Query, choices: [Choice], top: Int) -> Bool {
+  0 <= top < tree.nodes.size
+    and query.kinds.has(tree.nodes[top].kind)
+    and every word in 0..query.word_count {
+      any hit in query.hits {
+        hit.word == word and is_left_to(tree, choices, hit.node, top)
+      }
+    }
+}
+
+// Whether a choice qualifies, and has just the hits that are left to it.
+pub spec fn is_sound(tree: Tree, query: Query, choices: [Choice], choice: Choice) -> Bool {
+  qualifies(tree, query, choices, choice.node) and are_in_order(choice.hits) and every hit: Hit {
+    choice.hits.has(hit)
+      == (query.hits.has(hit) and is_left_to(tree, choices, hit.node, choice.node))
+  }
+}
+
+pub spec fn misses_none_from(tree: Tree, query: Query, choices: [Choice], first: Int) -> Bool {
+  every node in first..tree.nodes.size {
+    if qualifies(tree, query, choices, node) {
+      any choice in choices { choice.node == node }
+    }
+  }
+}
+
+pub spec fn are_last_first(choices: [Choice]) -> Bool {
+  every j in 0..choices.size {
+    every i in 0..j { choices[i].node > choices[j].node }
+  }
+}
+
+// The last node that the walk has judged, once it has made `count` stops.
+spec fn reached(tree: Tree, stops: [Stop], count: Int) -> Int {
+  if 0 < count <= stops.size { stops[count - 1].node } else { tree.nodes.size }
+}
+
+// Whether `hits` has just those from the node `first` on that aren't in any choice's branch.
+spec fn are_unclaimed_from(
+  tree: Tree,
+  query: Query,
+  choices: [Choice],
+  hits: [Hit],
+  first: Int,
+) -> Bool {
+  every hit: Hit {
+    hits.has(hit)
+      == (query.hits.has(hit)
+        and hit.node >= first
+        and not is_set_aside(tree, choices, hit.node, -1))
+  }
+}
+
+// Choosing a node doesn't change the verdict on it, or on any node after it.
+proof fn earlier_choice_changes_nothing(tree: Tree, query: Query, choices: [Choice], new: Choice) {
+  claim every node: Int {
+    every top: Int {
+      is_set_aside(tree, choices + [new], node, top)
+        == (is_set_aside(tree, choices, node, top)
+          or (new.node > top and tree.is_within(node, new.node)))
+    }
+  }
+
+  claim every top in new.node..tree.nodes.size {
+    qualifies(tree, query, choices + [new], top) == qualifies(tree, query, choices, top)
+  }
+
+  claim every choice in choices + [new] {
+    if choice.node >= new.node and is_sound(tree, query, choices, choice) {
+      is_sound(tree, query, choices + [new], choice)
+    }
+  }
 }

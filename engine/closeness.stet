@@ -1,6 +1,6 @@
 // Measures how closely the words of an answer sit together.
 import ./choosing { Choice }
-import ./paths { Stop, walk_back }
+import ./paths { Stop, are_under, walk_back }
 import ./postings { Hit }
 import ./tree { Tree }
 
@@ -11,6 +11,8 @@ import ./tree { Tree }
 // other exactly when they're all within d/2 of one center, which is a node or the middle of an
 // edge. So it tries each center, with each word's nearest hit.
 pub fn spread(tree: Tree, choice: Choice, word_count: Size) -> Size {
+  proved require are_under(tree, choice.node, choice.hits)
+
   stops = walk_back(tree, choice.node, choice.hits)
   parents = parents_of(tree, stops)
 

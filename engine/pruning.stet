@@ -1,6 +1,6 @@
 // Cuts an answer's branch down to its matches and the nodes that connect them.
 import ./choosing { Choice }
-import ./paths { walk_back }
+import ./paths { are_under, walk_back }
 import ./tree { NodeId, Tree }
 
 // An occurrence of a query word. `position` is its index among its node's tokens.
@@ -20,6 +20,9 @@ pub type Branch {
 
 // It builds the tree from its leaves up, since a branch may be too deep to recurse over.
 pub fn prune(tree: Tree, choice: Choice, words: [Str]) -> Branch {
+  proved require are_under(tree, choice.node, choice.hits)
+  claim result.id == choice.node
+
   // These are finished, and are waiting for their parents. The first in the document is on top.
   var waiting = List<Branch>()
   for stop in walk_back(tree, choice.node, choice.hits) {
