@@ -1,6 +1,7 @@
 // Cuts an answer's branch down to its matches and the nodes that connect them.
 import ./choosing { Choice }
-import ./paths { are_under, walk_back }
+import ./paths { Stop, are_under, leads_to_hit, walk_back }
+import ./postings { Hit }
 import ./tree { NodeId, Tree }
 
 // An occurrence of a query word. `position` is its index among its node's tokens.
@@ -17,30 +18,118 @@ pub type Branch {
   pub readonly matches: List<Match>,
   pub readonly children: List<Branch>,
 }
+  // Siblings are in their original order.
+  claim every j in 0..@children.size {
+    every i in 0..j { @children[i].id < @children[j].id }
+  }
+  // Each node is a match, or leads to one.
+  claim @matches.size > 0 or @children.size > 0
+
+// Whether this node or one below it has the id, and a match of the word.
+pub spec fn Branch.shows(self, id: Int, word: Str) -> Bool {
+  (@id == id and any found in @matches { found.word == word })
+    or any child in @children { child.shows(id, word) }
+}
 
 // It builds the tree from its leaves up, since a branch may be too deep to recurse over.
 pub fn prune(tree: Tree, choice: Choice, words: [Str]) -> Branch {
   proved require are_under(tree, choice.node, choice.hits)
-  claim result.id == choice.node
+  proved require every hit in choice.hits { hit.word < words.size }
+  claim result.id == choice.node and result.kind == tree.nodes[choice.node].kind
+  claim every id: NodeId {
+    every word: Text {
+      result.shows(id, word) == has_hit(choice.hits, words, id, word)
+    }
+  }
 
   // These are finished, and are waiting for their parents. The first in the document is on top.
   var waiting = List<Branch>()
-  for stop in walk_back(tree, choice.node, choice.hits) {
-    node = tree.nodes[stop.node]
-    var children = List<Branch>()
-    while waiting.last() is some(next) and next.id < node.end {
-      children.push(waiting.remove(waiting.size - 1))
+  stops = walk_back(tree, choice.node, choice.hits)
+  for at, stop in stops {
+    invariant are_last_first(waiting) and (at == 0) == waiting.is_empty()
+    invariant at == 0 or waiting[waiting.size - 1].id == stops[at - 1].node
+    invariant every branch in waiting {
+      tree.is_within(branch.id, choice.node) and branch.kind == tree.nodes[branch.id].kind
     }
 
-    waiting.push(Branch {
-      id: stop.node,
-      kind: node.kind,
-      label: node.label,
-      sibling_index: node.sibling_index,
-      matches: stop.hits.map(hit => Match { word: words[hit.word], position: hit.position }),
-      children,
-    })
+    invariant at == 0 or stops[at - 1].node != choice.node or waiting.size == 1
+    invariant every id: NodeId {
+      every word: Text {
+        any_shows(waiting, id, word)
+          == (at > 0 and id >= stops[at - 1].node and has_hit(choice.hits, words, id, word))
+      }
+    }
+
+    prove every hit in choice.hits {
+      tree.is_within(hit.node, hit.node) and leads_to_hit(tree, hit.node, choice.hits)
+    }
+
+    prove every hit in choice.hits {
+      hit.node <= stop.node or (at > 0 and hit.node >= stops[at - 1].node)
+    }
+
+    prove every id: NodeId {
+      every word: Text {
+        has_hit(stop.hits, words, id, word)
+          == (id == stop.node and has_hit(choice.hits, words, id, word))
+      }
+    }
+
+    add_parent(edit waiting, tree, stop, words)
   }
 
+  prove every hit in choice.hits { tree.is_within(hit.node, choice.node) }
   waiting.pop() else panic("an answer has at least one hit")
+}
+
+// Replaces the waiting branches that are the stop's children with the stop's own branch.
+fn add_parent(edit waiting: List<Branch>, tree: Tree, stop: Stop, words: [Str]) {
+  proved require stop.node < tree.nodes.size and are_last_first(waiting)
+  proved require every branch in waiting { branch.id > stop.node }
+  proved require every hit in stop.hits { hit.node == stop.node and hit.word < words.size }
+  proved require stop.hits.size > 0
+    or any branch in waiting { tree.is_within(branch.id, stop.node) }
+  claim waiting.size > 0 and are_last_first(waiting)
+  claim waiting[waiting.size - 1].id == stop.node
+    and waiting[waiting.size - 1].kind == tree.nodes[stop.node].kind
+  claim every at in 0..waiting.size - 1 {
+    at < (old waiting).size
+      and identical(waiting[at], (old waiting)[at])
+      and not tree.is_within(waiting[at].id, stop.node)
+  }
+
+  claim every id: NodeId {
+    every word: Text {
+      any_shows(waiting, id, word)
+        == (any_shows(old waiting, id, word) or has_hit(stop.hits, words, id, word))
+    }
+  }
+
+  node = tree.nodes[stop.node]
+  var children = waiting.split_off(waiting.partition_point(branch => branch.id >= node.end))
+  children.reverse()
+  waiting.push(Branch {
+    id: stop.node,
+    kind: node.kind,
+    label: node.label,
+    sibling_index: node.sibling_index,
+    matches: stop.hits.map(hit => Match { word: words[hit.word], position: hit.position }),
+    children,
+  })
+}
+
+pub spec fn has_hit(hits: [Hit], words: [Str], id: Int, word: Str) -> Bool {
+  any hit in hits {
+    hit.node == id and hit.word < words.size and words[hit.word] == word
+  }
+}
+
+spec fn any_shows(branches: [Branch], id: Int, word: Str) -> Bool {
+  any branch in branches { branch.shows(id, word) }
+}
+
+spec fn are_last_first(branches: [Branch]) -> Bool {
+  every j in 0..branches.size {
+    every i in 0..j { branches[i].id > branches[j].id }
+  }
 }
