@@ -3,27 +3,19 @@
 
 pub module
 
-import ./engine/choosing { Choice, Query, choose }
-import ./engine/closeness
+part proofs/search
+
+import ./engine/choosing { Query, choose }
 import ./engine/postings { Postings }
-import ./engine/pruning { prune }
+import ./engine/pruning
+import ./engine/ranking { best_answers }
 import ./engine/tree { Tree, flatten }
 
 pub type Node = tree.Node
 pub type NodeId = tree.NodeId
 pub type Branch = pruning.Branch
 pub type Match = pruning.Match
-
-pub data Answer {
-  // The answering node, pruned to its matches and the nodes that connect them.
-  branch: Branch,
-  // Takes the closest set of matches that has every word, and counts the edges between its two
-  // farthest. It's 0 if one node has every word, 1 for a parent and its child, and 2 for siblings.
-  spread: Size,
-  // The length of the shortest run of tokens that has a match of every word, when the document is
-  // read in order. The words may be in any order.
-  span: Size,
-}
+pub type Answer = ranking.Answer
 
 // A document that's ready to be searched. It keeps its own copy of what it needs.
 pub type Index { tree: Tree, postings: Postings }
@@ -48,34 +40,109 @@ pub fn Index.new(root: Node) -> Index {
 // A word only matches a token that's exactly the same. A word that's repeated counts once, and a
 // query with no words finds nothing.
 pub fn Index.search(self, words: [Str], kinds: [Str], limit: Size? = none) -> List<Answer> {
+  claim every answer in result {
+    answer.branch.id < @tree.nodes.size and answer.branch.kind == @tree.nodes[answer.branch.id].kind
+  }
+
+  claim every answer in result { kinds.has(answer.branch.kind) }
+
+  // Every answer shows every word, and the index really has each match that it shows.
+  claim every answer in result {
+    every word in words {
+      any id in 0..@tree.nodes.size { answer.branch.shows(id, word) }
+    }
+  }
+
+  claim every answer in result {
+    every id: NodeId {
+      every word: Text {
+        if answer.branch.shows(id, word) {
+          words.has(word)
+            and @postings.has_token(id, word)
+            and @tree.is_within(id, answer.branch.id)
+        }
+      }
+    }
+  }
+
+  // With no limit, the answers are just the nodes that qualify, and each shows all that it has
+  // left.
+  claim if limit is none and words.size > 0 {
+    every id in 0..@tree.nodes.size {
+      (any answer in result { answer.branch.id == id }) == @qualifies(words, kinds, result, id)
+    }
+  }
+
+  claim if limit is none {
+    every answer in result {
+      every id in 0..@tree.nodes.size {
+        every word in words {
+          answer.branch.shows(id, word) == @has_left(result, answer.branch.id, id, word)
+        }
+      }
+    }
+  }
+
+  // No node answers twice, and the closest come first.
+  claim every j in 0..result.size {
+    every i in 0..j {
+      result[i].branch.id != result[j].branch.id and result[i].rank() < result[j].rank()
+    }
+  }
+
+  claim if limit is some(most) { result.size <= most }
+
   if words.is_empty() { return [] }
 
   distinct_words = Set.of(words).keys()
-  query = Query {
-    hits: @postings.hits(distinct_words),
-    word_count: distinct_words.size,
-    kinds: Set.of(kinds.map(kind => "{kind}")),
+  query = @query(distinct_words, kinds)
+  choices = choose(@tree, query)
+  answers = best_answers(@tree, choices, distinct_words, limit)
+
+  proof verdicts_by_word(self, words, distinct_words, kinds, query, choices)
+  proof shown_by_word(self, words, distinct_words, query, choices, answers)
+  prove if limit is none { sets_aside_alike(self, choices, answers) } by {
+    same_nodes_set_aside(self, choices, answers)
   }
 
-  choices = choose(@tree, query)
-  var ranking = choices.map(choice => Ranked {
-    choice,
-    spread: closeness.spread(@tree, choice, distinct_words.size),
-    span: closeness.span(@tree, choice.hits, distinct_words.size),
-  })
-
-  ranking.sort_by(ranked => (ranked.spread, ranked.span, ranked.choice.node))
-  if limit is some(most) { ranking.truncate(most) }
-  ranking.map(ranked => Answer {
-    branch: prune(@tree, ranked.choice, distinct_words),
-    spread: ranked.spread,
-    span: ranked.span,
-  })
+  answers
 }
 
-// An answer whose pruned tree hasn't been built, since it may be past the limit.
-type Ranked { choice: read Choice, spread: Size, span: Size }
+fn Index.query(self, words: [Str], kinds: [Str]) -> Query {
+  claim result.word_count == words.size and @postings.are_hits_of(result.hits, words, 0, words.size)
+  claim every kind: Text { result.kinds.has(kind) == kinds.has(kind) }
+
+  Query {
+    hits: @postings.hits(words),
+    word_count: words.size,
+    kinds: Set.of(kinds.map(kind => "{kind}")),
+  }
+}
 
 // Returns which child to take at each level to get from the root to a node, counting from 0. The id
 // has to come from this index.
 pub fn Index.path_to(self, id: NodeId) -> List<Size> { @tree.path_to(id) }
+
+// The claims of `search` are written in these terms.
+
+// Whether a node is of a permitted kind, and holds every word once its answering descendants are
+// set aside.
+pub spec fn Index.qualifies(self, words: [Str], kinds: [Str], answers: [Answer], top: Int) -> Bool {
+  0 <= top < @tree.nodes.size and kinds.has(@tree.nodes[top].kind) and every word in words {
+    any id in 0..@tree.nodes.size { @has_left(answers, top, id, word) }
+  }
+}
+
+// Whether the node `id` has the word, and counts for `top`.
+pub spec fn Index.has_left(self, answers: [Answer], top: Int, id: Int, word: Str) -> Bool {
+  @postings.has_token(id, word) and @is_left_to(answers, top, id)
+}
+
+// Whether the node `id` is in the branch of `top`, and not in that of an answer below `top`.
+pub spec fn Index.is_left_to(self, answers: [Answer], top: Int, id: Int) -> Bool {
+  @tree.is_within(id, top) and not any answer in answers {
+    answer.branch.id != top
+      and @tree.is_within(answer.branch.id, top)
+      and @tree.is_within(id, answer.branch.id)
+  }
+}

@@ -1,0 +1,112 @@
+// Puts the nodes that answer in order, and prunes the best of them.
+import ./choosing { Choice, are_last_first }
+import ./closeness
+import ./paths { are_under }
+import ./pruning { Branch, has_hit, prune }
+import ./tree { NodeId, Tree }
+
+pub data Answer {
+  // The answering node, pruned to its matches and the nodes that connect them.
+  branch: Branch,
+  // Takes the closest set of matches that has every word, and counts the edges between its two
+  // farthest. It's 0 if one node has every word, 1 for a parent and its child, and 2 for siblings.
+  spread: Size,
+  // The length of the shortest run of tokens that has a match of every word, when the document is
+  // read in order. The words may be in any order.
+  span: Size,
+}
+
+// `at` is a choice's index. Its tree isn't built yet, since it may be past the limit.
+type Ranked { spread: Size, span: Size, node: NodeId, at: Size }
+
+pub fn best_answers(tree: Tree, choices: [Choice], words: [Str], limit: Size?) -> List<Answer> {
+  proved require are_last_first(choices)
+  proved require every choice in choices {
+    are_under(tree, choice.node, choice.hits) and every hit in choice.hits { hit.word < words.size }
+  }
+
+  claim result.size == min(limit else choices.size, choices.size)
+  claim every answer in result {
+    any choice in choices { is_answer_for(tree, words, choice, answer) }
+  }
+
+  claim if limit is none {
+    every choice in choices {
+      any answer in result { answer.branch.id == choice.node }
+    }
+  }
+
+  claim every j in 0..result.size {
+    every i in 0..j {
+      result[i].branch.id != result[j].branch.id and result[i].rank() < result[j].rank()
+    }
+  }
+
+  var ranking = ranked(tree, choices, words.size)
+  if limit is some(most) { ranking.truncate(most) }
+
+  var answers = List<Answer>()
+  for place, entry in ranking {
+    invariant answers.size == place
+    invariant every i, answer in answers {
+      is_answer_for(tree, words, choices[ranking[i].at], answer)
+        and answer.spread == ranking[i].spread
+        and answer.span == ranking[i].span
+    }
+
+    answers.push(Answer {
+      branch: prune(tree, choices[entry.at], words),
+      spread: entry.spread,
+      span: entry.span,
+    })
+  }
+
+  answers
+}
+
+fn ranked(tree: Tree, choices: [Choice], word_count: Size) -> List<Ranked> {
+  proved require are_last_first(choices)
+  proved require every choice in choices { are_under(tree, choice.node, choice.hits) }
+  claim result.size == choices.size
+  claim every entry in result {
+    entry.at < choices.size and entry.node == choices[entry.at].node
+  }
+
+  claim every at in 0..choices.size {
+    any entry in result { entry.at == at }
+  }
+
+  claim every j in 0..result.size {
+    every i in 0..j {
+      result[i].node != result[j].node and result[i].rank() < result[j].rank()
+    }
+  }
+
+  var ranking = List<Ranked>()
+  for at, choice in choices {
+    invariant ranking.size == at
+      and every i, entry in ranking { entry.at == i and entry.node == choices[i].node }
+
+    spread = closeness.spread(tree, choice, word_count)
+    span = closeness.span(tree, choice.hits, word_count)
+    ranking.push(Ranked { spread, span, node: choice.node, at })
+  }
+
+  ranking.sort_by(entry => entry.rank())
+  ranking
+}
+
+fn Ranked.rank(self) -> (Size, Size, NodeId) { (@spread, @span, @node) }
+
+pub spec fn Answer.rank(self) -> (Int, Int, Int) { (@spread, @span, @branch.id) }
+
+pub spec fn is_answer_for(tree: Tree, words: [Str], choice: Choice, answer: Answer) -> Bool {
+  answer.branch.id == choice.node
+    and choice.node < tree.nodes.size
+    and answer.branch.kind == tree.nodes[choice.node].kind
+    and every id: NodeId {
+      every word: Text {
+        answer.branch.shows(id, word) == has_hit(choice.hits, words, id, word)
+      }
+    }
+}
