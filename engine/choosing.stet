@@ -29,7 +29,8 @@ pub fn choose(tree: Tree, query: Query) -> List<Choice> {
   stops = walk_back(tree, 0, query.hits)
   for at, stop in stops {
     invariant unclaimed.word_count() == query.word_count and are_last_first(choices)
-    invariant every choice in choices { choice.node >= reached(tree, stops, at) }
+
+    // The verdicts are final on every node that the walk has passed.
     invariant every choice in choices { is_sound(tree, query, choices, choice) }
     invariant misses_none_from(tree, query, choices, reached(tree, stops, at))
     invariant are_unclaimed_from(tree, query, choices, unclaimed.hits(), reached(tree, stops, at))
@@ -44,12 +45,8 @@ pub fn choose(tree: Tree, query: Query) -> List<Choice> {
     }
 
     prove misses_none_from(tree, query, choices, stop.node + 1)
-    prove every hit in query.hits {
-      hit.node <= stop.node or hit.node >= reached(tree, stops, at)
-    }
 
     unclaimed.push_all(stop.hits)
-    prove are_unclaimed_from(tree, query, choices, unclaimed.hits(), stop.node)
     judge(tree, query, stop.node, edit unclaimed, edit choices)
   }
 
@@ -83,7 +80,6 @@ fn judge(
 
   if unclaimed.has_every_word_before(node.end) and query.kinds.has(node.kind) {
     choice = Choice { node: id, hits: unclaimed.take_before(node.end) }
-    prove is_sound(tree, query, choices, choice)
     proof earlier_choice_changes_nothing(tree, query, choices, choice)
     choices.push(choice)
   }

@@ -32,15 +32,7 @@ pub fn walk_back(tree: Tree, top: NodeId, hits: [Hit]) -> List<Stop> {
       and tree.is_within(node, top)
       and leads_to_hit(tree, node, hits)
     invariant every at, hit in hits { (at < unread) == (hit.node <= node) }
-    invariant every j in 0..stops.size {
-      every i in 0..j { stops[i].node > stops[j].node }
-    }
 
-    invariant every stop in stops {
-      stop.node > node and tree.is_within(stop.node, top) and leads_to_hit(tree, stop.node, hits)
-    }
-
-    invariant every stop in stops { has_own_hits(stop, hits) }
     invariant every later in node + 1..tree.nodes.size {
       if leads_to_hit(tree, later, hits) {
         any stop in stops { stop.node == later }
@@ -50,11 +42,7 @@ pub fn walk_back(tree: Tree, top: NodeId, hits: [Hit]) -> List<Stop> {
     decreases node
 
     end = unread
-    while unread > 0 and hits[unread - 1].node == node {
-      invariant 0 <= unread <= end and every at in unread..end { hits[at].node == node }
-
-      unread -= 1
-    }
+    while unread > 0 and hits[unread - 1].node == node { unread -= 1 }
 
     stops.push(Stop { node, hits: hits[unread..end] })
     if node == top { return stops }

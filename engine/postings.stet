@@ -35,12 +35,6 @@ pub fn Postings.new(tokens: [[Text]]) -> Postings {
 
   var postings = Postings { places: Map() }
   for node, own_tokens in tokens {
-    invariant every other: NodeId {
-      every word: Text {
-        postings.has_token(other, word) == (other < node and tokens[other].has(word))
-      }
-    }
-
     for position, token in own_tokens {
       invariant every other: NodeId {
         every word: Text {

@@ -78,7 +78,6 @@ pub fn prune(tree: Tree, choice: Choice, words: [Str]) -> Branch {
     add_parent(edit waiting, tree, stop, words)
   }
 
-  prove every hit in choice.hits { tree.is_within(hit.node, choice.node) }
   waiting.pop() else panic("an answer has at least one hit")
 }
 

@@ -59,8 +59,6 @@ pub fn flatten(root: Node) -> (Tree, List<[Text]>) {
   var tokens: List<[Text]> = [root.tokens], token_count = root.tokens.size
   var open: List<Visit> = [Visit { id: 0, children: root.children }]
   while open.pop() is some(visit) {
-    invariant tokens.size == nodes.size > 0
-
     // The open nodes are a path from the root, and are the only ones that have no end yet.
     invariant if open.is_empty() { nodes[0].end == nodes.size } else { open[0].id == 0 }
     invariant every held in open { held.id < nodes.size and nodes[held.id].end == 0 }

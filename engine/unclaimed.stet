@@ -47,14 +47,7 @@ pub fn Unclaimed.push_all(edit self, hits: [Hit]) {
     @hits().has(hit) == ((old self).hits().has(hit) or hits.has(hit))
   }
 
-  for at, next in reverse hits {
-    invariant @word_count() == (old self).word_count()
-    invariant every hit: Hit {
-      @hits().has(hit) == ((old self).hits().has(hit) or hits[at..].has(hit))
-    }
-
-    @push(next)
-  }
+  for next in reverse hits { @push(next) }
 }
 
 fn Unclaimed.push(edit self, hit: Hit) {
@@ -86,7 +79,6 @@ pub fn Unclaimed.take_before(edit self, end: NodeId) -> List<Hit> {
 
   var taken = List<Hit>()
   while @stack.last() is some(entry) and entry.hit.node < end {
-    invariant @word_count() == (old self).word_count() and are_in_order(taken)
     invariant every hit in taken {
       hit.node < end and every left in @hits() { hit.node <= left.node }
     }

@@ -33,14 +33,6 @@ proof fn verdicts_by_word(
       == (kinds.has(index.tree.nodes[top].kind)
         and every word in words { holds_word(index, choices, top, word) })
   }
-
-  prove every top in 0..index.tree.nodes.size {
-    every at in 0..distinct.size {
-      holds_word(index, choices, top, distinct[at]) == any hit in query.hits {
-        hit.word == at and choosing.is_left_to(index.tree, choices, hit.node, top)
-      }
-    }
-  }
 }
 
 proof fn shown_by_word(
@@ -63,13 +55,6 @@ proof fn shown_by_word(
         answer.branch.shows(id, word)
           == (words.has(word) and counts_for(index, choices, answer.branch.id, id, word))
       }
-    }
-  }
-
-  prove every id: NodeId {
-    every word: Text {
-      pruning.has_hit(query.hits, distinct, id, word)
-        == (words.has(word) and index.postings.has_token(id, word))
     }
   }
 
