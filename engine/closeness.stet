@@ -11,7 +11,7 @@ import ./tree { Tree }
 // other exactly when they're all within d/2 of one center, which is a node or the middle of an
 // edge. So it tries each center, with each word's nearest hit.
 pub fn spread(tree: Tree, choice: Choice, word_count: Size) -> Size {
-  proved require are_under(tree, choice.node, choice.hits)
+  proved require choice.hits.size > 0 and are_under(tree, choice.node, choice.hits)
 
   stops = walk_back(tree, choice.node, choice.hits)
   parents = parents_of(tree, stops)

@@ -33,7 +33,7 @@ pub spec fn Branch.shows(self, id: Int, word: Str) -> Bool {
 
 // It builds the tree from its leaves up, since a branch may be too deep to recurse over.
 pub fn prune(tree: Tree, choice: Choice, words: [Str]) -> Branch {
-  proved require are_under(tree, choice.node, choice.hits)
+  proved require choice.hits.size > 0 and are_under(tree, choice.node, choice.hits)
   proved require every hit in choice.hits { hit.word < words.size }
   claim result.id == choice.node and result.kind == tree.nodes[choice.node].kind
   claim every id: NodeId {

@@ -20,7 +20,7 @@ pub data Answer {
 type Ranked { spread: Size, span: Size, node: NodeId, at: Size }
 
 pub fn best_answers(tree: Tree, choices: [Choice], words: [Str], limit: Size?) -> List<Answer> {
-  proved require are_last_first(choices)
+  proved require are_last_first(choices) and every choice in choices { choice.hits.size > 0 }
   proved require every choice in choices {
     are_under(tree, choice.node, choice.hits) and every hit in choice.hits { hit.word < words.size }
   }
@@ -65,7 +65,7 @@ pub fn best_answers(tree: Tree, choices: [Choice], words: [Str], limit: Size?) -
 }
 
 fn ranked(tree: Tree, choices: [Choice], word_count: Size) -> List<Ranked> {
-  proved require are_last_first(choices)
+  proved require are_last_first(choices) and every choice in choices { choice.hits.size > 0 }
   proved require every choice in choices { are_under(tree, choice.node, choice.hits) }
   claim result.size == choices.size
   claim every entry in result {
