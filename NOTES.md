@@ -13,3 +13,11 @@
 5. An answer's pruned tree shows all its own matches and the nodes that connect them, and nothing else.
 6. Siblings in a pruned tree are in their original order.
 7. An answer whose words sit closer together never comes after one whose words are farther apart.
+
+## Other rules
+- A word that's repeated in a query counts once, and so does a kind.
+- If no kind is permitted, nothing answers. A kind that no node has isn't an error.
+- In document order, a node's own tokens come before those of its children.
+- A set-aside branch's tokens count toward the length of an ancestor's `span` if they lie inside the run, but never as its matches.
+- An answer that a `limit` drops is still set aside from its ancestors.
+- An index doesn't change. After an edit to the document, build a new one, whose ids may differ.

@@ -1,3 +1,72 @@
 # treesearch
 
-Keyword search inside trees. It finds the smallest parts of a nested document that contain all the query words, and ranks them by how closely the words sit together.
+Keyword search inside trees. It finds the smallest parts of a nested document that contain all the query words, and ranks them by how closely the words sit together. Each answer comes as a pruned tree, which shows only the matches and the nodes that connect them.
+
+Add this folder to your Stet program with `stet add DIR local/treesearch`, and then:
+
+```stet
+import local/treesearch { Index, Node }
+
+fn main() {
+  coat = Node {
+    kind: "product",
+    label: "Duffel coat",
+    children: [
+      Node { kind: "detail", tokens: ["red", "or", "navy"] },
+      Node { kind: "detail", tokens: ["horn", "toggles"] },
+      Node { kind: "detail", tokens: ["boiled", "wool"] },
+    ],
+  }
+
+  hat = Node { kind: "product", label: "Beret", tokens: ["red", "wool", "beret"] }
+  index = Index(Node { kind: "shop", children: [coat, hat] })
+  for answer in index.search(["red", "wool"], kinds: ["shop", "product"]) {
+    branch = answer.branch
+    kept = branch.children.map(child => child.sibling_index)
+    Console.print("{branch.label} at {index.path_to(branch.id)}, with children {kept}")
+  }
+}
+```
+```
+Beret at [1], with children []
+Duffel coat at [0], with children [0, 2]
+```
+The shop isn't an answer, since it has neither word once those two are set aside.
+
+demo/main.stet is a longer example, which prints whole pruned trees. Build it with `stet build demo/main.stet -o tmp/demo`, and try `tmp/demo navy cotton`.
+
+## Calls
+| Call | What it does |
+|-|-|
+| `Index(root)` | Indexes a tree of `Node`s. Each has a `kind`, and may have `tokens`, `children` and a `label`, which isn't searched. |
+| `index.search(words, kinds)` | Returns the `Answer`s, best first. With `limit: 10`, it returns only the best ten. |
+| `index.path_to(id)` | Says which child to take at each level to get from the root to a node, so that you can find it in your own data. |
+
+A node answers if it's of one of the `kinds`, and its branch has every word once the branches of its answering descendants are set aside. Words match tokens exactly, so split, lower-case or stem the document and the query in the same way.
+
+An `Answer` has three fields. Answers are ordered by `spread`, then by `span`, and then as they are in the document.
+- `branch` is the pruned tree. Each `Branch` has its node's `id`, `kind`, `label` and `sibling_index` among its original siblings, its own `matches` (each a `word` and its `position` among the node's tokens), and the `children` that are kept.
+- `spread` takes the closest set of matches that has every word, and counts the edges between its two farthest. It's 0 if one node has every word, 1 for a parent and its child, and 2 for siblings.
+- `span` is the length of the shortest run of the document's tokens that has a match of every word.
+
+## Speed
+A search only visits the paths that lead to its words, and takes time in proportion to the nodes on them, times the number of words. There's no limit on a tree's depth or a query's length.
+
+On a catalog of a million nodes and five million tokens (bench/main.stet), indexing took 0.7 s. A search for two words took from 0.1 ms, if they were rare, to 0.6 s for 95,000 answers. One for the thousand commonest words took 12 s, so limit the length of queries that come from strangers.
+
+## What's proved
+These are proved for every index and query, when the search returns:
+- Every answer is of a permitted kind, and shows a match of every word.
+- With no `limit`, and at least one word, the answers are exactly the nodes of a permitted kind that still hold every word once their answering descendants are set aside.
+- Each word that a pruned tree shows at a node is a query word that the node has, inside the answer's branch. With no `limit`, it shows just the ones that aren't set aside, and all of those.
+- In a pruned tree, siblings are in their original order, and every node is a match or leads to one.
+- No node is returned twice, and the answers are sorted by the `spread` and `span` that they report.
+
+Those are about the index's numbered copy of your tree. These are only tested:
+- that the copy has your tree's shape, kinds, labels and tokens, and that `path_to` leads back to the right node
+- that `spread` and `span` are measured as described above
+- that a pruned tree keeps each connecting node under its own parent, with the right label, `sibling_index` and match positions
+- that a `limit` gives the start of the full list
+- that a search ends, and doesn't panic
+
+The tests compare the package with a slow, plain model, on random trees and on every tree of four nodes, two kinds and two words. They also try trees that are 100,000 levels deep. `path_to` checks at run time that its id is in range, and panics if it isn't.
