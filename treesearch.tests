@@ -114,3 +114,18 @@ test "a limit keeps the best answers, and those that it drops are still set asid
   limit = each(0..=4)
   expect index.search(["red", "wool"], ["shop", "item"], limit) == all.first_items(limit)
 }
+
+test "a limit that falls among equal spreads keeps the shortest spans, and then the earliest" {
+  items = ["red and soft wool", "red soft wool", "red wool", "wool red"]
+  index = Index(node("shop", "", items.map(words => node("item", words))))
+  limit = each(0..=5)
+  kept = index.search(["red", "wool"], ["item"], limit)
+  expect kept.map(answer => answer.branch.sibling_index) == [2, 3, 1, 0].first_items(limit)
+}
+
+test "an ancestor that a limit keeps shows nothing of a descendant that it drops" {
+  far = node("item", "", [node("note", "red"), node("note", "wool")])
+  index = Index(node("shop", "red wool", [far]))
+  kept = index.search(["red", "wool"], ["shop", "item"], limit: 1)
+  expect kept.map(answer => sketch(answer.branch)) == ["(0 shop red@0 wool@1)"]
+}

@@ -15,6 +15,10 @@ fn expect_agreement(root: Node, words: [Str], kinds: [Str]) {
     expect found[at].spread == model.spread(answer, words)
     expect found[at].span == model.span(nodes, answer, words)
   }
+
+  for limit in 0..=expected.size + 1 {
+    expect index.search(words, kinds, limit) == found.first_items(limit)
+  }
 }
 
 fn rows_of(branch: Branch, path: [Size]) -> List<model.Row> {
