@@ -2,6 +2,7 @@
 //
 // A node's place in that list is its id, and stands for its path from the root: ids sort as paths
 // do, and a branch is a range of ids. Unlike a path, an id is as small at any depth.
+part proofs/tree
 
 // A node of the document that's searched.
 pub data Node {
@@ -41,10 +42,73 @@ pub type Tree { pub readonly nodes: List<FlatNode> }
       if id < @nodes[above].end { above <= node.parent and node.end <= @nodes[above].end }
     }
   }
+  claim are_siblings_in_order(@nodes)
+
+spec fn are_siblings_in_order(nodes: [FlatNode]) -> Bool {
+  every j in 1..nodes.size {
+    every i in 1..j {
+      if nodes[i].parent == nodes[j].parent { nodes[i].sibling_index < nodes[j].sibling_index }
+    }
+  }
+}
 
 // Whether a node is `top` or one of its descendants.
 pub spec fn Tree.is_within(self, node: Int, top: Int) -> Bool {
   0 <= top < @nodes.size and top <= node < @nodes[top].end
+}
+
+// Which child to take at each level to get from the root to a node.
+pub spec fn Tree.path_of(self, id: Int) -> [Size] {
+  decreases max(id, 0)
+
+  if not 0 < id < @nodes.size { return [] }
+  @path_of(@nodes[id].parent) + [@nodes[id].sibling_index]
+}
+
+// Ids can stand in for paths: they're in the same order, and a branch's range has just the nodes
+// whose paths go through its top.
+pub proof fn ids_stand_for_paths(tree: Tree, a: Int, b: Int) {
+  require 0 <= a < b < tree.nodes.size
+  claim tree.is_within(b, a) == tree.path_of(a).is_prefix_of(tree.path_of(b))
+  claim comes_before(tree.path_of(a), tree.path_of(b))
+
+  if tree.is_within(b, a) { path_goes_through(tree, a, b) } else { paths_fork(tree, a, b) }
+}
+
+// Document order: a node comes before its descendants, and before its later siblings' branches.
+spec fn comes_before(a: [Size], b: [Size]) -> Bool {
+  (a.size < b.size and a.is_prefix_of(b)) or any level in 0..a.size { forks_left_at(a, b, level) }
+}
+
+spec fn forks_left_at(a: [Size], b: [Size], level: Int) -> Bool {
+  0 <= level < min(a.size, b.size) and a[..level] == b[..level] and a[level] < b[level]
+}
+
+// The node that a path leads to, if there is one.
+pub spec fn Node.at(self, path: [Size]) -> Node? {
+  last = path.last() else return self
+  parent = try @at(path[..path.size - 1])
+  parent.children.get(last)
+}
+
+// Whether the tree has just the paths that `root` has, with the same kind and label at each.
+pub spec fn Tree.is_copy_of(self, root: Node) -> Bool {
+  (every id, node in @nodes {
+    root.at(@path_of(id)) is some(original)
+      and node.kind == original.kind
+      and node.label == original.label
+  })
+    and every path: List<Size> {
+      if root.at(path) is not none {
+        any id in 0..@nodes.size { @path_of(id) == path }
+      }
+    }
+}
+
+// Whether each node's `tokens_before` counts the tokens of the earlier nodes.
+pub spec fn counts_tokens(nodes: [FlatNode], tokens: [[Text]]) -> Bool {
+  tokens.size == nodes.size
+    and every id, node in nodes { node.tokens_before == tokens[..id].sum(own => own.size) }
 }
 
 // A node whose children are being numbered.
@@ -53,11 +117,15 @@ type Visit { id: NodeId, children: [Node], next_child: Size = 0 }
 // Also returns each node's tokens, by its id. It keeps a stack of its own, since a document may be
 // too deep to recurse over.
 pub fn flatten(root: Node) -> (Tree, List<[Text]>) {
-  claim result.1.size == result.0.nodes.size
+  claim result.0.is_copy_of(root) and counts_tokens(result.0.nodes, result.1)
+  claim every id, own in result.1 {
+    root.at(result.0.path_of(id)) is some(original) and own == original.tokens
+  }
 
   var nodes: List<FlatNode> = [flat_node(root, parent: 0, sibling_index: 0, tokens_before: 0)]
   var tokens: List<[Text]> = [root.tokens], token_count = root.tokens.size
   var open: List<Visit> = [Visit { id: 0, children: root.children }]
+  spec var originals: List<Node> = [root]
   while open.pop() is some(visit) {
     // The open nodes are a path from the root, and are the only ones that have no end yet.
     invariant if open.is_empty() { nodes[0].end == nodes.size } else { open[0].id == 0 }
@@ -91,6 +159,23 @@ pub fn flatten(root: Node) -> (Tree, List<[Text]>) {
       }
     }
 
+    // Each node is a copy of its original, and has the children that have been visited.
+    invariant are_copies(nodes, originals) and identical(originals[0], root)
+    invariant are_siblings_in_order(nodes)
+    invariant every held in open {
+      identical(held.children, originals[held.id].children)
+        and has_children(nodes, held.id, held.next_child)
+    }
+
+    invariant every held in open { held.next_child <= held.children.size }
+
+    invariant every id, node in nodes {
+      node.end == 0 or has_children(nodes, id, originals[id].children.size)
+    }
+
+    invariant counts_tokens(nodes, tokens) and token_count == tokens.sum(own => own.size)
+    invariant every id, own in tokens { own == originals[id].tokens }
+
     child = visit.children.get(visit.next_child) else {
       nodes[visit.id].end = nodes.size
       continue
@@ -108,9 +193,12 @@ pub fn flatten(root: Node) -> (Tree, List<[Text]>) {
     )
     tokens.push(child.tokens)
     token_count += child.tokens.size
+    spec originals = originals + [child]
   }
 
-  (Tree { nodes }, tokens)
+  tree = Tree { nodes }
+  proof paths_lead_to_originals(tree, originals)
+  (tree, tokens)
 }
 
 // Its `end` is set once its descendants have been numbered.
@@ -120,9 +208,12 @@ fn flat_node(node: Node, parent: NodeId, sibling_index: Size, tokens_before: Siz
 
 pub fn Tree.path_to(self, id: NodeId) -> List<Size> {
   require id < @nodes.size
+  claim result == @path_of(id)
 
   var path = List<Size>(), at = id
   while at > 0 {
+    invariant at < @nodes.size and @path_of(id) == @path_of(at) + path.reversed()
+
     path.push(@nodes[at].sibling_index)
     at = @nodes[at].parent
   }
