@@ -6,7 +6,7 @@ pub module
 part proofs/search
 
 import ./engine/choosing { Query, choose }
-import ./engine/postings { Postings }
+import ./engine/postings { Postings, are_distinct }
 import ./engine/pruning
 import ./engine/ranking { best_answers }
 import ./engine/tree { Tree, flatten }
@@ -109,6 +109,7 @@ pub fn Index.search(self, words: [Str], kinds: [Str], limit: Size? = none) -> Li
 }
 
 fn Index.query(self, words: [Str], kinds: [Str]) -> Query {
+  proved require are_distinct(words)
   claim result.word_count == words.size and @postings.are_hits_of(result.hits, words, 0, words.size)
   claim every kind: Text { result.kinds.has(kind) == kinds.has(kind) }
 

@@ -39,12 +39,15 @@ pub fn walk_back(tree: Tree, top: NodeId, hits: [Hit]) -> List<Stop> {
       }
     }
 
+    invariant every stop in stops { has_own_hits(stop, hits) }
     decreases node
 
     end = unread
     while unread > 0 and hits[unread - 1].node == node { unread -= 1 }
 
+    prove are_in_order(hits[unread..end])
     stops.push(Stop { node, hits: hits[unread..end] })
+    prove has_own_hits(stops[stops.size - 1], hits)
     if node == top { return stops }
 
     // The nodes between these two and this one have no hit in their branches.
@@ -63,7 +66,9 @@ pub spec fn leads_to_hit(tree: Tree, node: Int, hits: [Hit]) -> Bool {
 }
 
 pub spec fn has_own_hits(stop: Stop, hits: [Hit]) -> Bool {
-  (every hit in stop.hits { hit.node == stop.node and hits.has(hit) }) and every hit in hits {
-    if hit.node == stop.node { stop.hits.has(hit) }
-  }
+  are_in_order(stop.hits)
+    and (every hit in stop.hits { hit.node == stop.node and hits.has(hit) })
+    and every hit in hits {
+      if hit.node == stop.node { stop.hits.has(hit) }
+    }
 }

@@ -7,29 +7,48 @@ type Place { node: NodeId, position: Size }
 // An occurrence of a query word. `word` is that word's index in the query.
 pub data Hit { node: NodeId, position: Size, word: Size }
 
-// Each list is in document order.
 pub type Postings { places: Map<Text, List<Place>> }
+  // Each list is in document order.
   claim every _, places in @places {
     every j in 0..places.size {
-      every i in 0..j { places[i].node <= places[j].node }
+      every i in 0..j {
+        (places[i].node, places[i].position) < (places[j].node, places[j].position)
+      }
+    }
+  }
+  // No place has two tokens.
+  claim every token, places in @places {
+    every other, other_places in @places {
+      token == other or every place in places { not other_places.has(place) }
     }
   }
 
-pub spec fn Postings.has_token(self, node: Int, token: Str) -> Bool {
-  @places.get(token) is some(places) and any place in places { place.node == node }
+pub spec fn Postings.has_token_at(self, node: Int, position: Int, token: Str) -> Bool {
+  @places.get(token) is some(places)
+    and any place in places { place.node == node and place.position == position }
 }
 
+pub spec fn Postings.has_token(self, node: Int, token: Str) -> Bool {
+  any position: Size { @has_token_at(node, position, token) }
+}
+
+// Whether the hits are in document order, with no place twice.
 pub spec fn are_in_order(hits: [Hit]) -> Bool {
   every j in 0..hits.size {
-    every i in 0..j { hits[i].node <= hits[j].node }
+    every i in 0..j { hits[i].place() < hits[j].place() }
   }
 }
+
+pub spec fn Hit.place(self) -> (Int, Int) { (@node, @position) }
 
 // `tokens` has each node's tokens, by its id.
 pub fn Postings.new(tokens: [[Text]]) -> Postings {
   claim every node: NodeId {
-    every token: Text {
-      result.has_token(node, token) == (node < tokens.size and tokens[node].has(token))
+    every position: Size {
+      every token: Text {
+        result.has_token_at(node, position, token)
+          == (node < tokens.size and tokens[node].get(position) == token)
+      }
     }
   }
 
@@ -37,13 +56,11 @@ pub fn Postings.new(tokens: [[Text]]) -> Postings {
   for node, own_tokens in tokens {
     for position, token in own_tokens {
       invariant every other: NodeId {
-        every word: Text {
-          postings.has_token(other, word)
-            == if other == node {
-              own_tokens[..position].has(word)
-            } else {
-              other < node and tokens[other].has(word)
-            }
+        every at: Size {
+          every word: Text {
+            postings.has_token_at(other, at, word)
+              == ((other, at) < (node, position) and tokens[other].get(at) == word)
+          }
         }
       }
 
@@ -56,13 +73,20 @@ pub fn Postings.new(tokens: [[Text]]) -> Postings {
 
 fn Postings.add(edit self, token: Str, place: Place) {
   proved require every node: NodeId {
-    if @has_token(node, token) { node <= place.node }
+    every position: Size {
+      every word: Text {
+        if @has_token_at(node, position, word) { (node, position) < (place.node, place.position) }
+      }
+    }
   }
 
   claim every node: NodeId {
-    every word: Text {
-      @has_token(node, word)
-        == ((old self).has_token(node, word) or (node == place.node and word == token))
+    every position: Size {
+      every word: Text {
+        @has_token_at(node, position, word)
+          == ((old self).has_token_at(node, position, word)
+            or (node == place.node and position == place.position and word == token))
+      }
     }
   }
 
@@ -71,22 +95,33 @@ fn Postings.add(edit self, token: Str, place: Place) {
 
 // Returns every occurrence of the words, in document order.
 pub fn Postings.hits(self, words: [Str]) -> List<Hit> {
+  proved require are_distinct(words)
   claim @are_hits_of(result, words, 0, words.size)
 
   @hits_between(words, 0, words.size)
 }
 
-// Whether the hits are in order, and say just which nodes have each of words[first..end].
+pub spec fn are_distinct(words: [Str]) -> Bool {
+  every j in 0..words.size {
+    every i in 0..j { words[i] != words[j] }
+  }
+}
+
+// Whether the hits are in order, and say just which places have each of words[first..end].
 pub spec fn Postings.are_hits_of(self, hits: [Hit], words: [Str], first: Int, end: Int) -> Bool {
   0 <= first <= end <= words.size
     and are_in_order(hits)
     and (every hit in hits {
-      first <= hit.word < end and @has_token(hit.node, words[hit.word])
+      first <= hit.word < end and @has_token_at(hit.node, hit.position, words[hit.word])
     })
     and every word in first..end {
       every node: NodeId {
-        if @has_token(node, words[word]) {
-          any hit in hits { hit.node == node and hit.word == word }
+        every position: Size {
+          if @has_token_at(node, position, words[word]) {
+            any hit in hits {
+              hit.node == node and hit.position == position and hit.word == word
+            }
+          }
         }
       }
     }
@@ -96,6 +131,7 @@ pub spec fn Postings.are_hits_of(self, hits: [Hit], words: [Str], first: Int, en
 // first word's hits once for each other word.
 fn Postings.hits_between(self, words: [Str], first: Size, end: Size) -> List<Hit> {
   require first <= end <= words.size
+  proved require are_distinct(words)
   claim @are_hits_of(result, words, first, end)
   decreases end - first
 
@@ -111,6 +147,10 @@ fn Postings.hits_between(self, words: [Str], first: Size, end: Size) -> List<Hit
 
 fn merge(left: [Hit], right: [Hit]) -> List<Hit> {
   proved require are_in_order(left) and are_in_order(right)
+  proved require every a in left {
+    every b in right { a.place() != b.place() }
+  }
+
   claim are_in_order(result) and is_permutation(result, left + right)
 
   var merged = List<Hit>(), l = 0, r = 0
@@ -118,8 +158,8 @@ fn merge(left: [Hit], right: [Hit]) -> List<Hit> {
   while l < left.size or r < right.size {
     invariant are_in_order(merged) and is_permutation(merged, left[..l] + right[..r])
     invariant every hit in merged {
-      (l == left.size or hit.node <= left[l].node)
-        and (r == right.size or hit.node <= right[r].node)
+      (l == left.size or hit.place() < left[l].place())
+        and (r == right.size or hit.place() < right[r].place())
     }
 
     if l == left.size or (r < right.size and right[r].is_before(left[l])) {

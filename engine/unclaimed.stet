@@ -9,7 +9,7 @@ type Entry { hit: Hit, covers: Size? }
 // `tops` says where in the stack each word's highest hit is.
 pub type Unclaimed { stack: List<Entry>, tops: List<Size?> }
   claim every j in 0..@stack.size {
-    every i in 0..j { @stack[i].hit.node >= @stack[j].hit.node }
+    every i in 0..j { @stack[i].hit.place() > @stack[j].hit.place() }
   }
   claim every word, top in @tops { is_highest(top, word, @stack, @stack.size) }
   claim every at, entry in @stack {
@@ -39,7 +39,7 @@ pub fn Unclaimed.new(word_count: Size) -> Unclaimed {
 pub fn Unclaimed.push_all(edit self, hits: [Hit]) {
   proved require are_in_order(hits)
   proved require every hit in hits {
-    hit.word < @word_count() and every later in @hits() { hit.node <= later.node }
+    hit.word < @word_count() and every later in @hits() { hit.node < later.node }
   }
 
   claim @word_count() == (old self).word_count()
@@ -51,7 +51,7 @@ pub fn Unclaimed.push_all(edit self, hits: [Hit]) {
 }
 
 fn Unclaimed.push(edit self, hit: Hit) {
-  proved require hit.word < @word_count() and every later in @hits() { hit.node <= later.node }
+  proved require hit.word < @word_count() and every later in @hits() { hit.place() < later.place() }
   claim @word_count() == (old self).word_count() and @hits() == (old self).hits() + [hit]
 
   @stack.push(Entry { hit, covers: @tops[hit.word] })
@@ -80,7 +80,7 @@ pub fn Unclaimed.take_before(edit self, end: NodeId) -> List<Hit> {
   var taken = List<Hit>()
   while @stack.last() is some(entry) and entry.hit.node < end {
     invariant every hit in taken {
-      hit.node < end and every left in @hits() { hit.node <= left.node }
+      hit.node < end and every left in @hits() { hit.place() < left.place() }
     }
 
     invariant every hit: Hit {
