@@ -26,6 +26,24 @@ pub type Index { tree: Tree, postings: Postings }
   }
 
 pub fn Index.new(root: Node) -> Index {
+  // The index has just the caller's nodes, with their kinds and labels.
+  claim result.tree.is_copy_of(root)
+
+  // It has just their tokens, each at its own position, and counts them in document order.
+  claim every id in 0..result.tree.nodes.size {
+    every position: Size {
+      every token: Text {
+        result.postings.has_token_at(id, position, token)
+          == (result.tree.tokens_in(root, id).get(position) == token)
+      }
+    }
+  }
+
+  claim every id, node in result.tree.nodes {
+    node.tokens_before
+      == range_list(0, id).sum(earlier => result.tree.tokens_in(root, earlier).size)
+  }
+
   (flat_tree, tokens) = flatten(root)
   Index { tree: flat_tree, postings: Postings(tokens) }
 }
@@ -122,7 +140,12 @@ fn Index.query(self, words: [Str], kinds: [Str]) -> Query {
 
 // Returns which child to take at each level to get from the root to a node, counting from 0. The id
 // has to come from this index.
-pub fn Index.path_to(self, id: NodeId) -> List<Size> { @tree.path_to(id) }
+pub fn Index.path_to(self, id: NodeId) -> List<Size> {
+  // By the claims of `Index.new`, that path leads to the same node in the caller's tree.
+  claim result == @tree.path_of(id)
+
+  @tree.path_to(id)
+}
 
 // The claims of `search` are written in these terms.
 

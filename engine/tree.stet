@@ -105,6 +105,12 @@ pub spec fn Tree.is_copy_of(self, root: Node) -> Bool {
     }
 }
 
+// The tokens that `root` has at a node's path.
+pub spec fn Tree.tokens_in(self, root: Node, id: Int) -> [Text] {
+  original = root.at(@path_of(id)) else return []
+  original.tokens
+}
+
 // Whether each node's `tokens_before` counts the tokens of the earlier nodes.
 pub spec fn counts_tokens(nodes: [FlatNode], tokens: [[Text]]) -> Bool {
   tokens.size == nodes.size
@@ -118,9 +124,7 @@ type Visit { id: NodeId, children: [Node], next_child: Size = 0 }
 // too deep to recurse over.
 pub fn flatten(root: Node) -> (Tree, List<[Text]>) {
   claim result.0.is_copy_of(root) and counts_tokens(result.0.nodes, result.1)
-  claim every id, own in result.1 {
-    root.at(result.0.path_of(id)) is some(original) and own == original.tokens
-  }
+  claim every id, own in result.1 { own == result.0.tokens_in(root, id) }
 
   var nodes: List<FlatNode> = [flat_node(root, parent: 0, sibling_index: 0, tokens_before: 0)]
   var tokens: List<[Text]> = [root.tokens], token_count = root.tokens.size

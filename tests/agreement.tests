@@ -91,6 +91,11 @@ fn random_tree(edit rng: random.Rng) -> Node {
   tree_of(nodes, depths)
 }
 
+test "each id leads to its own node, even one that no query finds" (root: Node) {
+  index = Index(root)
+  for id, node in model.locate(root) { expect index.path_to(id) == node.path }
+}
+
 test "random trees and queries" (seed: u32) {
   var rng = random.new(seed)
   root = random_tree(edit rng)
