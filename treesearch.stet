@@ -7,7 +7,7 @@ part proofs/search
 
 import ./engine/choosing { Query, choose }
 import ./engine/postings { Postings, are_distinct }
-import ./engine/pruning
+import ./engine/pruning { is_cut_from }
 import ./engine/ranking { best_answers }
 import ./engine/tree { Tree, flatten }
 
@@ -58,9 +58,8 @@ pub fn Index.new(root: Node) -> Index {
 // A word only matches a token that's exactly the same. A word that's repeated counts once, and a
 // query with no words finds nothing.
 pub fn Index.search(self, words: [Str], kinds: [Str], limit: Size? = none) -> List<Answer> {
-  claim every answer in result {
-    answer.branch.id < @tree.nodes.size and answer.branch.kind == @tree.nodes[answer.branch.id].kind
-  }
+  // Each node of a pruned tree is one of the document's, and sits under its own parent.
+  claim every answer in result { is_cut_from(@tree, answer.branch) }
 
   claim every answer in result { kinds.has(answer.branch.kind) }
 

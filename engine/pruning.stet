@@ -1,7 +1,7 @@
 // Cuts an answer's branch down to its matches and the nodes that connect them.
 import ./choosing { Choice }
 import ./paths { Stop, are_under, leads_to_hit, walk_back }
-import ./postings { Hit }
+import ./postings { Hit, are_in_order }
 import ./tree { NodeId, Tree }
 
 // An occurrence of a query word. `position` is its index among its node's tokens.
@@ -20,7 +20,13 @@ pub type Branch {
 }
   // Siblings are in their original order.
   claim every j in 0..@children.size {
-    every i in 0..j { @children[i].id < @children[j].id }
+    every i in 0..j {
+      @children[i].id < @children[j].id and @children[i].sibling_index < @children[j].sibling_index
+    }
+  }
+  // So are its matches, and none is there twice.
+  claim every j in 0..@matches.size {
+    every i in 0..j { @matches[i].position < @matches[j].position }
   }
   // Each node is a match, or leads to one.
   claim @matches.size > 0 or @children.size > 0
@@ -31,11 +37,23 @@ pub spec fn Branch.shows(self, id: Int, word: Str) -> Bool {
     or any child in @children { child.shows(id, word) }
 }
 
+// Whether this node and each one below it is described as the tree has it, and each of their
+// children is a child of theirs in the tree.
+pub spec fn is_cut_from(tree: Tree, branch: Branch) -> Bool {
+  tree.nodes.get(branch.id) is some(node)
+    and branch.kind == node.kind
+    and branch.label == node.label
+    and branch.sibling_index == node.sibling_index
+    and every child in branch.children {
+      tree.is_child_of(child.id, branch.id) and is_cut_from(tree, child)
+    }
+}
+
 // It builds the tree from its leaves up, since a branch may be too deep to recurse over.
 pub fn prune(tree: Tree, choice: Choice, words: [Str]) -> Branch {
   proved require choice.hits.size > 0 and are_under(tree, choice.node, choice.hits)
   proved require every hit in choice.hits { hit.word < words.size }
-  claim result.id == choice.node and result.kind == tree.nodes[choice.node].kind
+  claim result.id == choice.node and is_cut_from(tree, result)
   claim every id: NodeId {
     every word: Text {
       result.shows(id, word) == has_hit(choice.hits, words, id, word)
@@ -49,7 +67,13 @@ pub fn prune(tree: Tree, choice: Choice, words: [Str]) -> Branch {
     invariant are_last_first(waiting) and (at == 0) == waiting.is_empty()
     invariant at == 0 or waiting[waiting.size - 1].id == stops[at - 1].node
     invariant every branch in waiting {
-      tree.is_within(branch.id, choice.node) and branch.kind == tree.nodes[branch.id].kind
+      tree.is_within(branch.id, choice.node) and is_cut_from(tree, branch)
+    }
+
+    // The walk hasn't reached their parents yet.
+    invariant every branch in waiting {
+      leads_to_hit(tree, branch.id, choice.hits)
+        and (branch.id == choice.node or tree.nodes[branch.id].parent < stops[at - 1].node)
     }
 
     invariant at == 0 or stops[at - 1].node != choice.node or waiting.size == 1
@@ -75,6 +99,12 @@ pub fn prune(tree: Tree, choice: Choice, words: [Str]) -> Branch {
       }
     }
 
+    prove every branch in waiting {
+      leads_to_hit(tree, tree.nodes[branch.id].parent, choice.hits)
+    }
+
+    prove every branch in waiting { tree.nodes[branch.id].parent <= stop.node }
+
     add_parent(edit waiting, tree, stop, words)
   }
 
@@ -84,13 +114,16 @@ pub fn prune(tree: Tree, choice: Choice, words: [Str]) -> Branch {
 // Replaces the waiting branches that are the stop's children with the stop's own branch.
 fn add_parent(edit waiting: List<Branch>, tree: Tree, stop: Stop, words: [Str]) {
   proved require stop.node < tree.nodes.size and are_last_first(waiting)
-  proved require every branch in waiting { branch.id > stop.node }
+  proved require every branch in waiting {
+    is_cut_from(tree, branch) and tree.nodes[branch.id].parent <= stop.node < branch.id
+  }
+
+  proved require are_in_order(stop.hits)
   proved require every hit in stop.hits { hit.node == stop.node and hit.word < words.size }
   proved require stop.hits.size > 0
     or any branch in waiting { tree.is_within(branch.id, stop.node) }
   claim waiting.size > 0 and are_last_first(waiting)
-  claim waiting[waiting.size - 1].id == stop.node
-    and waiting[waiting.size - 1].kind == tree.nodes[stop.node].kind
+  claim waiting[waiting.size - 1].id == stop.node and is_cut_from(tree, waiting[waiting.size - 1])
   claim every at in 0..waiting.size - 1 {
     at < (old waiting).size
       and identical(waiting[at], (old waiting)[at])

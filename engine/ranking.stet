@@ -2,7 +2,7 @@
 import ./choosing { Choice, are_last_first }
 import ./closeness
 import ./paths { are_under }
-import ./pruning { Branch, has_hit, prune }
+import ./pruning { Branch, has_hit, is_cut_from, prune }
 import ./tree { NodeId, Tree }
 
 pub data Answer {
@@ -101,12 +101,9 @@ fn Ranked.rank(self) -> (Size, Size, NodeId) { (@spread, @span, @node) }
 pub spec fn Answer.rank(self) -> (Int, Int, Int) { (@spread, @span, @branch.id) }
 
 pub spec fn is_answer_for(tree: Tree, words: [Str], choice: Choice, answer: Answer) -> Bool {
-  answer.branch.id == choice.node
-    and choice.node < tree.nodes.size
-    and answer.branch.kind == tree.nodes[choice.node].kind
-    and every id: NodeId {
-      every word: Text {
-        answer.branch.shows(id, word) == has_hit(choice.hits, words, id, word)
-      }
+  answer.branch.id == choice.node and is_cut_from(tree, answer.branch) and every id: NodeId {
+    every word: Text {
+      answer.branch.shows(id, word) == has_hit(choice.hits, words, id, word)
     }
+  }
 }

@@ -57,6 +57,10 @@ pub spec fn Tree.is_within(self, node: Int, top: Int) -> Bool {
   0 <= top < @nodes.size and top <= node < @nodes[top].end
 }
 
+pub spec fn Tree.is_child_of(self, node: Int, parent: Int) -> Bool {
+  0 < node < @nodes.size and @nodes[node].parent == parent
+}
+
 // Which child to take at each level to get from the root to a node.
 pub spec fn Tree.path_of(self, id: Int) -> [Size] {
   decreases max(id, 0)
