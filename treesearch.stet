@@ -3,12 +3,12 @@
 
 pub module
 
-part proofs/search
+part terms, proofs/search
 
-import ./engine/choosing { Query, choose }
+import ./engine/choosing { Choice, Query, choose }
 import ./engine/postings { Postings, are_distinct }
 import ./engine/pruning { is_cut_from }
-import ./engine/ranking { best_answers }
+import ./engine/ranking { best_answers, has_answer_at }
 import ./engine/tree { Tree, flatten }
 
 pub type Node = tree.Node
@@ -58,6 +58,8 @@ pub fn Index.new(root: Node) -> Index {
 // A word only matches a token that's exactly the same. A word that's repeated counts once, and a
 // query with no words finds nothing.
 pub fn Index.search(self, words: [Str], kinds: [Str], limit: Size? = none) -> List<Answer> {
+  spec search = Search { index: self, words, kinds }
+
   // Each node of a pruned tree is one of the document's, and sits under its own parent.
   claim every answer in result { is_cut_from(@tree, answer.branch) }
 
@@ -82,23 +84,14 @@ pub fn Index.search(self, words: [Str], kinds: [Str], limit: Size? = none) -> Li
     }
   }
 
-  // With no limit, the answers are just the nodes that qualify, and each shows all that it has
-  // left.
-  claim if limit is none and words.size > 0 {
-    every id in 0..@tree.nodes.size {
-      (any answer in result { answer.branch.id == id }) == @qualifies(words, kinds, result, id)
-    }
+  // Only the nodes that qualify are returned, and one is only left out if the limit is reached.
+  claim every answer in result { search.qualifies(answer.branch.id) }
+  claim every id in 0..@tree.nodes.size {
+    if search.qualifies(id) and not has_answer_at(result, id) { limit == result.size }
   }
 
-  claim if limit is none {
-    every answer in result {
-      every id in 0..@tree.nodes.size {
-        every word in words {
-          answer.branch.shows(id, word) == @has_left(result, answer.branch.id, id, word)
-        }
-      }
-    }
-  }
+  // Each shows just the matches that are left to it, even if the limit drops its descendants.
+  claim every answer in result { search.shows_own_matches(answer.branch) }
 
   // No node answers twice, and the closest come first.
   claim every j in 0..result.size {
@@ -116,11 +109,8 @@ pub fn Index.search(self, words: [Str], kinds: [Str], limit: Size? = none) -> Li
   choices = choose(@tree, query)
   answers = best_answers(@tree, choices, distinct_words, limit)
 
-  proof verdicts_by_word(self, words, distinct_words, kinds, query, choices)
-  proof shown_by_word(self, words, distinct_words, query, choices, answers)
-  prove if limit is none { sets_aside_alike(self, choices, answers) } by {
-    same_nodes_set_aside(self, choices, answers)
-  }
+  proof choices_qualify(search, distinct_words, query, choices)
+  proof shown_by_word(search, distinct_words, choices, answers)
 
   answers
 }
@@ -144,28 +134,4 @@ pub fn Index.path_to(self, id: NodeId) -> List<Size> {
   claim result == @tree.path_of(id)
 
   @tree.path_to(id)
-}
-
-// The claims of `search` are written in these terms.
-
-// Whether a node is of a permitted kind, and holds every word once its answering descendants are
-// set aside.
-pub spec fn Index.qualifies(self, words: [Str], kinds: [Str], answers: [Answer], top: Int) -> Bool {
-  0 <= top < @tree.nodes.size and kinds.has(@tree.nodes[top].kind) and every word in words {
-    any id in 0..@tree.nodes.size { @has_left(answers, top, id, word) }
-  }
-}
-
-// Whether the node `id` has the word, and counts for `top`.
-pub spec fn Index.has_left(self, answers: [Answer], top: Int, id: Int, word: Str) -> Bool {
-  @postings.has_token(id, word) and @is_left_to(answers, top, id)
-}
-
-// Whether the node `id` is in the branch of `top`, and not in that of an answer below `top`.
-pub spec fn Index.is_left_to(self, answers: [Answer], top: Int, id: Int) -> Bool {
-  @tree.is_within(id, top) and not any answer in answers {
-    answer.branch.id != top
-      and @tree.is_within(answer.branch.id, top)
-      and @tree.is_within(id, answer.branch.id)
-  }
 }

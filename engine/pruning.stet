@@ -33,8 +33,12 @@ pub type Branch {
 
 // Whether this node or one below it has the id, and a match of the word.
 pub spec fn Branch.shows(self, id: Int, word: Str) -> Bool {
-  (@id == id and any found in @matches { found.word == word })
-    or any child in @children { child.shows(id, word) }
+  any position: Size { @shows_at(id, position, word) }
+}
+
+pub spec fn Branch.shows_at(self, id: Int, position: Int, word: Str) -> Bool {
+  (@id == id and any found in @matches { found.position == position and found.word == word })
+    or any child in @children { child.shows_at(id, position, word) }
 }
 
 // Whether this node and each one below it is described as the tree has it, and each of their
@@ -55,8 +59,10 @@ pub fn prune(tree: Tree, choice: Choice, words: [Str]) -> Branch {
   proved require every hit in choice.hits { hit.word < words.size }
   claim result.id == choice.node and is_cut_from(tree, result)
   claim every id: NodeId {
-    every word: Text {
-      result.shows(id, word) == has_hit(choice.hits, words, id, word)
+    every position: Size {
+      every word: Text {
+        result.shows_at(id, position, word) == has_hit(choice.hits, words, id, position, word)
+      }
     }
   }
 
@@ -78,9 +84,13 @@ pub fn prune(tree: Tree, choice: Choice, words: [Str]) -> Branch {
 
     invariant at == 0 or stops[at - 1].node != choice.node or waiting.size == 1
     invariant every id: NodeId {
-      every word: Text {
-        any_shows(waiting, id, word)
-          == (at > 0 and id >= stops[at - 1].node and has_hit(choice.hits, words, id, word))
+      every position: Size {
+        every word: Text {
+          any_shows(waiting, id, position, word)
+            == (at > 0
+              and id >= stops[at - 1].node
+              and has_hit(choice.hits, words, id, position, word))
+        }
       }
     }
 
@@ -93,9 +103,11 @@ pub fn prune(tree: Tree, choice: Choice, words: [Str]) -> Branch {
     }
 
     prove every id: NodeId {
-      every word: Text {
-        has_hit(stop.hits, words, id, word)
-          == (id == stop.node and has_hit(choice.hits, words, id, word))
+      every position: Size {
+        every word: Text {
+          has_hit(stop.hits, words, id, position, word)
+            == (id == stop.node and has_hit(choice.hits, words, id, position, word))
+        }
       }
     }
 
@@ -131,9 +143,12 @@ fn add_parent(edit waiting: List<Branch>, tree: Tree, stop: Stop, words: [Str]) 
   }
 
   claim every id: NodeId {
-    every word: Text {
-      any_shows(waiting, id, word)
-        == (any_shows(old waiting, id, word) or has_hit(stop.hits, words, id, word))
+    every position: Size {
+      every word: Text {
+        any_shows(waiting, id, position, word)
+          == (any_shows(old waiting, id, position, word)
+            or has_hit(stop.hits, words, id, position, word))
+      }
     }
   }
 
@@ -150,14 +165,17 @@ fn add_parent(edit waiting: List<Branch>, tree: Tree, stop: Stop, words: [Str]) 
   })
 }
 
-pub spec fn has_hit(hits: [Hit], words: [Str], id: Int, word: Str) -> Bool {
+pub spec fn has_hit(hits: [Hit], words: [Str], id: Int, position: Int, word: Str) -> Bool {
   any hit in hits {
-    hit.node == id and hit.word < words.size and words[hit.word] == word
+    hit.node == id
+      and hit.position == position
+      and hit.word < words.size
+      and words[hit.word] == word
   }
 }
 
-spec fn any_shows(branches: [Branch], id: Int, word: Str) -> Bool {
-  any branch in branches { branch.shows(id, word) }
+spec fn any_shows(branches: [Branch], id: Int, position: Int, word: Str) -> Bool {
+  any branch in branches { branch.shows_at(id, position, word) }
 }
 
 spec fn are_last_first(branches: [Branch]) -> Bool {

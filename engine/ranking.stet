@@ -30,12 +30,7 @@ pub fn best_answers(tree: Tree, choices: [Choice], words: [Str], limit: Size?) -
     any choice in choices { is_answer_for(tree, words, choice, answer) }
   }
 
-  claim if limit is none {
-    every choice in choices {
-      any answer in result { answer.branch.id == choice.node }
-    }
-  }
-
+  claim every choice in choices { has_answer_at(result, choice.node) or limit == result.size }
   claim every j in 0..result.size {
     every i in 0..j {
       result[i].branch.id != result[j].branch.id and result[i].rank() < result[j].rank()
@@ -100,10 +95,17 @@ fn Ranked.rank(self) -> (Size, Size, NodeId) { (@spread, @span, @node) }
 
 pub spec fn Answer.rank(self) -> (Int, Int, Int) { (@spread, @span, @branch.id) }
 
+pub spec fn has_answer_at(answers: [Answer], id: Int) -> Bool {
+  any answer in answers { answer.branch.id == id }
+}
+
 pub spec fn is_answer_for(tree: Tree, words: [Str], choice: Choice, answer: Answer) -> Bool {
   answer.branch.id == choice.node and is_cut_from(tree, answer.branch) and every id: NodeId {
-    every word: Text {
-      answer.branch.shows(id, word) == has_hit(choice.hits, words, id, word)
+    every position: Size {
+      every word: Text {
+        answer.branch.shows_at(id, position, word)
+          == has_hit(choice.hits, words, id, position, word)
+      }
     }
   }
 }

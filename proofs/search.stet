@@ -3,88 +3,113 @@
 part of treesearch
 
 // Whether the query has the hits of the words, which it numbers by their place in `distinct`.
-spec fn is_query_for(index: Index, words: [Str], distinct: [Str], query: Query) -> Bool {
-  (every word in words { distinct.has(word) })
-    and (every word in distinct { words.has(word) })
+spec fn is_query_for(search: Search, distinct: [Str], query: Query) -> Bool {
+  has_same_words(search, distinct)
     and query.word_count == distinct.size
-    and index.postings.are_hits_of(query.hits, distinct, 0, distinct.size)
+    and search.index.postings.are_hits_of(query.hits, distinct, 0, distinct.size)
+    and every kind: Text { query.kinds.has(kind) == search.kinds.has(kind) }
 }
 
-spec fn counts_for(index: Index, choices: [choosing.Choice], top: Int, id: Int, word: Str) -> Bool {
-  index.postings.has_token(id, word) and choosing.is_left_to(index.tree, choices, id, top)
+spec fn has_same_words(search: Search, distinct: [Str]) -> Bool {
+  search.words.size > 0
+    and (every word in search.words { distinct.has(word) })
+    and every word in distinct { search.words.has(word) }
 }
 
-spec fn holds_word(index: Index, choices: [choosing.Choice], top: Int, word: Str) -> Bool {
-  any id in 0..index.tree.nodes.size { counts_for(index, choices, top, id, word) }
+// Whether the choices are all that `choose` claims them to be.
+spec fn are_chosen(search: Search, query: Query, choices: [Choice]) -> Bool {
+  (every choice in choices { choosing.is_sound(search.index.tree, query, choices, choice) })
+    and choosing.misses_none_from(search.index.tree, query, choices, 0)
 }
 
-proof fn verdicts_by_word(
-  index: Index,
-  words: [Str],
-  distinct: [Str],
-  kinds: [Str],
-  query: Query,
-  choices: [choosing.Choice],
-) {
-  require is_query_for(index, words, distinct, query)
-  require every kind: Text { query.kinds.has(kind) == kinds.has(kind) }
-  claim every top in 0..index.tree.nodes.size {
-    choosing.qualifies(index.tree, query, choices, top)
-      == (kinds.has(index.tree.nodes[top].kind)
-        and every word in words { holds_word(index, choices, top, word) })
+// Whether just the nodes that qualify are chosen, from `first` on.
+spec fn agree_from(search: Search, choices: [Choice], first: Int) -> Bool {
+  every top in first..search.index.tree.nodes.size {
+    search.qualifies(top) == any choice in choices { choice.node == top }
   }
 }
 
-proof fn shown_by_word(
-  index: Index,
-  words: [Str],
-  distinct: [Str],
-  query: Query,
-  choices: [choosing.Choice],
-  answers: [Answer],
-) {
-  require is_query_for(index, words, distinct, query)
-  require every choice in choices { choosing.is_sound(index.tree, query, choices, choice) }
-  require every answer in answers {
-    any choice in choices { ranking.is_answer_for(index.tree, distinct, choice, answer) }
-  }
-
-  claim every answer in answers {
-    every id: NodeId {
+// Whether a choice's hits are just the matches that are left to its node.
+spec fn has_own_matches(search: Search, distinct: [Str], choice: Choice) -> Bool {
+  every id: NodeId {
+    every position: Size {
       every word: Text {
-        answer.branch.shows(id, word)
-          == (words.has(word) and counts_for(index, choices, answer.branch.id, id, word))
-      }
-    }
-  }
-
-  prove every choice in choices {
-    every id: NodeId {
-      every word: Text {
-        pruning.has_hit(choice.hits, distinct, id, word)
-          == (pruning.has_hit(query.hits, distinct, id, word)
-            and choosing.is_left_to(index.tree, choices, id, choice.node))
+        pruning.has_hit(choice.hits, distinct, id, position, word)
+          == search.is_match(choice.node, id, position, word)
       }
     }
   }
 }
 
-spec fn sets_aside_alike(index: Index, choices: [choosing.Choice], answers: [Answer]) -> Bool {
-  every top in 0..index.tree.nodes.size {
-    every id in 0..index.tree.nodes.size {
-      index.is_left_to(answers, top, id) == choosing.is_left_to(index.tree, choices, id, top)
-    }
+proof fn choices_qualify(search: Search, distinct: [Str], query: Query, choices: [Choice]) {
+  require is_query_for(search, distinct, query) and are_chosen(search, query, choices)
+  claim agree_from(search, choices, 0)
+  claim every choice in choices { has_own_matches(search, distinct, choice) }
+
+  verdicts_agree(search, distinct, query, choices, 0)
+  prove every choice in choices { has_own_matches(search, distinct, choice) } by {
+    same_nodes_left(search, choices, choice.node)
   }
 }
 
-proof fn same_nodes_set_aside(index: Index, choices: [choosing.Choice], answers: [Answer]) {
+// A node's verdict only depends on those of the nodes after it.
+proof fn verdicts_agree(
+  search: Search,
+  distinct: [Str],
+  query: Query,
+  choices: [Choice],
+  first: Int,
+) {
+  require is_query_for(search, distinct, query) and are_chosen(search, query, choices)
+  require 0 <= first <= search.index.tree.nodes.size
+  claim agree_from(search, choices, first)
+  decreases search.index.tree.nodes.size - first
+
+  if first < search.index.tree.nodes.size {
+    verdicts_agree(search, distinct, query, choices, first + 1)
+    same_verdict(search, distinct, query, choices, first)
+  }
+}
+
+proof fn same_verdict(search: Search, distinct: [Str], query: Query, choices: [Choice], top: Int) {
+  require is_query_for(search, distinct, query)
+  require 0 <= top < search.index.tree.nodes.size and agree_from(search, choices, top + 1)
+  claim search.qualifies(top) == choosing.qualifies(search.index.tree, query, choices, top)
+
+  same_nodes_left(search, choices, top)
+}
+
+proof fn same_nodes_left(search: Search, choices: [Choice], top: Int) {
+  require agree_from(search, choices, top + 1)
+  claim every id: Int {
+    search.is_left_to(top, id) == choosing.is_left_to(search.index.tree, choices, id, top)
+  }
+}
+
+proof fn shown_by_word(search: Search, distinct: [Str], choices: [Choice], answers: [Answer]) {
   require every choice in choices {
-    any answer in answers { answer.branch.id == choice.node }
+    search.qualifies(choice.node) and has_own_matches(search, distinct, choice)
   }
 
   require every answer in answers {
-    any choice in choices { answer.branch.id == choice.node }
+    any choice in choices {
+      ranking.is_answer_for(search.index.tree, distinct, choice, answer)
+    }
   }
 
-  claim sets_aside_alike(index, choices, answers)
+  claim every answer in answers { search.shows_own_matches(answer.branch) }
+  claim every answer in answers { shows_every_word(search, answer.branch) } by {
+    own_matches_have_every_word(search, answer.branch)
+  }
+}
+
+proof fn own_matches_have_every_word(search: Search, branch: Branch) {
+  require search.qualifies(branch.id) and search.shows_own_matches(branch)
+  claim shows_every_word(search, branch)
+}
+
+spec fn shows_every_word(search: Search, branch: Branch) -> Bool {
+  every word in search.words {
+    any id in 0..search.index.tree.nodes.size { branch.shows(id, word) }
+  }
 }

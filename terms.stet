@@ -1,0 +1,43 @@
+// The terms that the claims of `search` are written in. They say what the answers should be from
+// the index and the query alone, and use none of the code that finds or measures them.
+part of treesearch
+
+spec data Search { index: Index, words: [Str], kinds: [Str] }
+
+// Whether a node is of a permitted kind, and holds every word once its answering descendants are
+// set aside. A limit plays no part in that.
+spec fn Search.qualifies(self, top: Int) -> Bool {
+  decreases (max(@index.tree.nodes.size - top, 0), 1)
+
+  nodes = @index.tree.nodes
+  0 <= top < nodes.size
+    and @kinds.has(nodes[top].kind)
+    and @words.size > 0
+    and every word in @words {
+      any id in 0..nodes.size { @index.postings.has_token(id, word) and @is_left_to(top, id) }
+    }
+}
+
+// Whether the node `id` is in the branch of `top`, and not in that of an answer below `top`.
+spec fn Search.is_left_to(self, top: Int, id: Int) -> Bool {
+  decreases (max(@index.tree.nodes.size - top, 0), 0)
+
+  @index.tree.is_within(id, top) and not any below in top + 1..@index.tree.nodes[top].end {
+    @index.tree.is_within(id, below) and @qualifies(below)
+  }
+}
+
+// Whether the node `id` has this query word at this position, and it counts for `top`.
+spec fn Search.is_match(self, top: Int, id: Int, position: Int, word: Str) -> Bool {
+  @words.has(word) and @index.postings.has_token_at(id, position, word) and @is_left_to(top, id)
+}
+
+spec fn Search.shows_own_matches(self, branch: Branch) -> Bool {
+  every id: NodeId {
+    every position: Size {
+      every word: Text {
+        branch.shows_at(id, position, word) == @is_match(branch.id, id, position, word)
+      }
+    }
+  }
+}
