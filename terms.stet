@@ -32,6 +32,29 @@ spec fn Search.is_match(self, top: Int, id: Int, position: Int, word: Str) -> Bo
   @words.has(word) and @index.postings.has_token_at(id, position, word) and @is_left_to(top, id)
 }
 
+// Whether some run of this many tokens has a match of every word for `top`, and no shorter one
+// does.
+spec fn Search.is_span(self, top: Int, shortest: Int) -> Bool {
+  (any start: Int { @is_full_run(top, start, shortest) }) and every start: Int {
+    every length: Int {
+      if @is_full_run(top, start, length) { shortest <= length }
+    }
+  }
+}
+
+spec fn Search.is_full_run(self, top: Int, start: Int, length: Int) -> Bool {
+  every word in @words { @run_has(top, word, start, length) }
+}
+
+spec fn Search.run_has(self, top: Int, word: Str, start: Int, length: Int) -> Bool {
+  any id: NodeId {
+    any position: Size {
+      @is_match(top, id, position, word)
+        and start <= @index.tree.number_of(id, position) < start + length
+    }
+  }
+}
+
 spec fn Search.shows_own_matches(self, branch: Branch) -> Bool {
   every id: NodeId {
     every position: Size {

@@ -3,9 +3,10 @@
 
 pub module
 
-part terms, proofs/search
+part terms, proofs/search, proofs/ranks
 
 import ./engine/choosing { Choice, Query, choose }
+import ./engine/closeness
 import ./engine/postings { Postings, are_distinct }
 import ./engine/pruning { is_cut_from }
 import ./engine/ranking { best_answers, has_answer_at }
@@ -22,6 +23,18 @@ pub type Index { tree: Tree, postings: Postings }
   claim every node: NodeId {
     every token: Text {
       if @postings.has_token(node, token) { node < @tree.nodes.size }
+    }
+  }
+  // A node's tokens are numbered before those of any later node.
+  claim every later, node in @tree.nodes {
+    every id in 0..later {
+      every position: Size {
+        every token: Text {
+          if @postings.has_token_at(id, position, token) {
+            @tree.number_of(id, position) < node.tokens_before
+          }
+        }
+      }
     }
   }
 
@@ -93,6 +106,9 @@ pub fn Index.search(self, words: [Str], kinds: [Str], limit: Size? = none) -> Li
   // Each shows just the matches that are left to it, even if the limit drops its descendants.
   claim every answer in result { search.shows_own_matches(answer.branch) }
 
+  // Each reports how close its own matches really are.
+  claim every answer in result { search.is_span(answer.branch.id, answer.span) }
+
   // No node answers twice, and the closest come first.
   claim every j in 0..result.size {
     every i in 0..j {
@@ -107,9 +123,14 @@ pub fn Index.search(self, words: [Str], kinds: [Str], limit: Size? = none) -> Li
   distinct_words = Set.of(words).keys()
   query = @query(distinct_words, kinds)
   choices = choose(@tree, query)
+  proof choices_qualify(search, distinct_words, query, choices)
+  prove every choice in choices { ranking.is_complete(@tree, choice, distinct_words.size) } by {
+    choice_is_complete(search, distinct_words, query, choices, choice)
+  }
+
   answers = best_answers(@tree, choices, distinct_words, limit)
 
-  proof choices_qualify(search, distinct_words, query, choices)
+  proof ranks_by_word(search, distinct_words, choices, answers)
   proof shown_by_word(search, distinct_words, choices, answers)
 
   answers

@@ -1,4 +1,6 @@
 // Measures how closely the words of an answer sit together.
+part proofs/span
+
 import ./choosing { Choice }
 import ./paths { Stop, are_under, walk_back }
 import ./postings { Hit }
@@ -71,17 +73,30 @@ fn distances_to(holders: [Size], parents: [Size]) -> List<Int> {
 
 // Returns the length of the shortest run of the document's tokens that has a hit of every word.
 pub fn span(tree: Tree, hits: [Hit], word_count: Size) -> Size {
+  proved require has_just_the_words(hits, word_count) and are_in_reading_order(tree, hits)
+  claim is_span(tree, hits, word_count, result)
+
   // The run goes from hits[first] to `last`, and `counts` says how often it has each word.
   var counts = List.filled(word_count, 0), missing = word_count, first = 0
   var shortest: Size? = none
-  for last in hits {
+  for at, last in hits {
+    invariant counts.size == word_count and are_counts(counts, hits, first, at)
+    invariant missing == counts.count(count => count == 0)
+    invariant is_shortest_so_far(tree, hits[..at], word_count, shortest)
+
     if counts[last.word] == 0 { missing -= 1 }
     counts[last.word] += 1
     while counts[hits[first].word] > 1 {
+      invariant counts.size == word_count
+        and first <= at
+        and are_counts(counts, hits, first, at + 1)
+      invariant missing == counts.count(count => count == 0)
+
       counts[hits[first].word] -= 1
       first += 1
     }
 
+    proof runs_that_end_at(tree, hits, counts, first, at)
     if missing == 0 {
       length = token_number(tree, last) - token_number(tree, hits[first]) + 1
       shortest = min(shortest else length, length)
@@ -92,3 +107,38 @@ pub fn span(tree: Tree, hits: [Hit], word_count: Size) -> Size {
 }
 
 fn token_number(tree: Tree, hit: Hit) -> Int { tree.nodes[hit.node].tokens_before + hit.position }
+
+// Whether there's at least one word, each word has a hit, and each hit is of one of them.
+pub spec fn has_just_the_words(hits: [Hit], word_count: Int) -> Bool {
+  hits.size > 0 and (every hit in hits { hit.word < word_count }) and every word in 0..word_count {
+    any hit in hits { hit.word == word }
+  }
+}
+
+pub spec fn are_in_reading_order(tree: Tree, hits: [Hit]) -> Bool {
+  (every hit in hits { hit.node < tree.nodes.size }) and every j in 0..hits.size {
+    every i in 0..j {
+      tree.number_of(hits[i].node, hits[i].position)
+        < tree.number_of(hits[j].node, hits[j].position)
+    }
+  }
+}
+
+// Whether some run of this length has every word, and no shorter one does.
+pub spec fn is_span(tree: Tree, hits: [Hit], word_count: Int, shortest: Int) -> Bool {
+  (any start: Int { is_full_run(tree, hits, word_count, start, shortest) }) and every start: Int {
+    every length: Int {
+      if is_full_run(tree, hits, word_count, start, length) { shortest <= length }
+    }
+  }
+}
+
+pub spec fn is_full_run(tree: Tree, hits: [Hit], word_count: Int, start: Int, length: Int) -> Bool {
+  every word in 0..word_count { run_has(tree, hits, word, start, length) }
+}
+
+pub spec fn run_has(tree: Tree, hits: [Hit], word: Int, start: Int, length: Int) -> Bool {
+  any hit in hits {
+    hit.word == word and start <= tree.number_of(hit.node, hit.position) < start + length
+  }
+}

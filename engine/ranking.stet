@@ -20,11 +20,8 @@ pub data Answer {
 type Ranked { spread: Size, span: Size, node: NodeId, at: Size }
 
 pub fn best_answers(tree: Tree, choices: [Choice], words: [Str], limit: Size?) -> List<Answer> {
-  proved require are_last_first(choices) and every choice in choices { choice.hits.size > 0 }
-  proved require every choice in choices {
-    are_under(tree, choice.node, choice.hits) and every hit in choice.hits { hit.word < words.size }
-  }
-
+  proved require are_last_first(choices)
+  proved require every choice in choices { is_complete(tree, choice, words.size) }
   claim result.size == min(limit else choices.size, choices.size)
   claim every answer in result {
     any choice in choices { is_answer_for(tree, words, choice, answer) }
@@ -60,11 +57,11 @@ pub fn best_answers(tree: Tree, choices: [Choice], words: [Str], limit: Size?) -
 }
 
 fn ranked(tree: Tree, choices: [Choice], word_count: Size) -> List<Ranked> {
-  proved require are_last_first(choices) and every choice in choices { choice.hits.size > 0 }
-  proved require every choice in choices { are_under(tree, choice.node, choice.hits) }
+  proved require are_last_first(choices)
+  proved require every choice in choices { is_complete(tree, choice, word_count) }
   claim result.size == choices.size
   claim every entry in result {
-    entry.at < choices.size and entry.node == choices[entry.at].node
+    entry.at < choices.size and is_rank_of(tree, choices[entry.at], word_count, entry.rank())
   }
 
   claim every at in 0..choices.size {
@@ -79,8 +76,9 @@ fn ranked(tree: Tree, choices: [Choice], word_count: Size) -> List<Ranked> {
 
   var ranking = List<Ranked>()
   for at, choice in choices {
-    invariant ranking.size == at
-      and every i, entry in ranking { entry.at == i and entry.node == choices[i].node }
+    invariant ranking.size == at and every i, entry in ranking {
+      entry.at == i and is_rank_of(tree, choices[i], word_count, entry.rank())
+    }
 
     spread = closeness.spread(tree, choice, word_count)
     span = closeness.span(tree, choice.hits, word_count)
@@ -95,17 +93,31 @@ fn Ranked.rank(self) -> (Size, Size, NodeId) { (@spread, @span, @node) }
 
 pub spec fn Answer.rank(self) -> (Int, Int, Int) { (@spread, @span, @branch.id) }
 
+// Whether a choice has all that it needs to be measured and pruned.
+pub spec fn is_complete(tree: Tree, choice: Choice, word_count: Int) -> Bool {
+  are_under(tree, choice.node, choice.hits)
+    and closeness.has_just_the_words(choice.hits, word_count)
+    and closeness.are_in_reading_order(tree, choice.hits)
+}
+
+pub spec fn is_rank_of(tree: Tree, choice: Choice, word_count: Int, rank: (Int, Int, Int)) -> Bool {
+  (_, span, node) = rank
+  node == choice.node and closeness.is_span(tree, choice.hits, word_count, span)
+}
+
 pub spec fn has_answer_at(answers: [Answer], id: Int) -> Bool {
   any answer in answers { answer.branch.id == id }
 }
 
 pub spec fn is_answer_for(tree: Tree, words: [Str], choice: Choice, answer: Answer) -> Bool {
-  answer.branch.id == choice.node and is_cut_from(tree, answer.branch) and every id: NodeId {
-    every position: Size {
-      every word: Text {
-        answer.branch.shows_at(id, position, word)
-          == has_hit(choice.hits, words, id, position, word)
+  is_rank_of(tree, choice, words.size, answer.rank())
+    and is_cut_from(tree, answer.branch)
+    and every id: NodeId {
+      every position: Size {
+        every word: Text {
+          answer.branch.shows_at(id, position, word)
+            == has_hit(choice.hits, words, id, position, word)
+        }
       }
     }
-  }
 }

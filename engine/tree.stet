@@ -61,6 +61,11 @@ pub spec fn Tree.is_child_of(self, node: Int, parent: Int) -> Bool {
   0 < node < @nodes.size and @nodes[node].parent == parent
 }
 
+// How many of the document's tokens come before the one at this position in a node.
+pub spec fn Tree.number_of(self, node: Int, position: Int) -> Int {
+  (@nodes.get(node)?.tokens_before else 0) + position
+}
+
 // Which child to take at each level to get from the root to a node.
 pub spec fn Tree.path_of(self, id: Int) -> [Size] {
   decreases max(id, 0)
