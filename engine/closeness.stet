@@ -1,8 +1,9 @@
 // Measures how closely the words of an answer sit together.
-part proofs/span
+part proofs/routes, proofs/span
 
 import ./choosing { Choice }
-import ./paths { Stop, are_under, walk_back }
+import ./distance { edges_between, same_both_ways }
+import ./paths { Stop, are_stops_of, are_under, leads_to_hit, walk_back }
 import ./postings { Hit }
 import ./tree { Tree }
 
@@ -13,15 +14,19 @@ import ./tree { Tree }
 // other exactly when they're all within d/2 of one center, which is a node or the middle of an
 // edge. So it tries each center, with each word's nearest hit.
 pub fn spread(tree: Tree, choice: Choice, word_count: Size) -> Size {
-  proved require choice.hits.size > 0 and are_under(tree, choice.node, choice.hits)
+  proved require has_just_the_words(choice.hits, word_count)
+    and are_under(tree, choice.node, choice.hits)
 
   stops = walk_back(tree, choice.node, choice.hits)
+  proof stops_are_joined(tree, choice, stops)
   parents = parents_of(tree, stops)
 
   // The width that takes in the words so far, around each stop and around the edge above it.
   var around_node = List.filled(stops.size, 0), around_edge = List.filled(stops.size, 0)
-  for holders in holders_by_word(stops, word_count) {
+  for word, holders in holders_by_word(stops, word_count) {
+    proof word_has_holders(tree, choice, stops, word, holders)
     distances = distances_to(holders, parents)
+    proof distances_in_edges(tree, choice, stops, parents, word, holders, distances)
     for at, distance in distances {
       around_node[at] = max(around_node[at], 2 * distance)
       around_edge[at] = max(around_edge[at], 2 * min(distance, distances[parents[at]]) + 1)
@@ -33,15 +38,29 @@ pub fn spread(tree: Tree, choice: Choice, word_count: Size) -> Size {
 
 // Returns the index of each stop's parent. The last stop is the top, and counts as its own parent.
 fn parents_of(tree: Tree, stops: [Stop]) -> List<Size> {
+  proved require are_joined(tree, stops)
+  claim are_parents_of(tree, stops, result)
+
   var parents = List<Size>(), waiting = List<Size>()
   for at, stop in stops {
+    invariant parents.size == at and are_linked_or_waiting(tree, stops, parents, waiting)
+
     while waiting.last() is some(child) and stops[child].node < tree.nodes[stop.node].end {
+      invariant parents.size == at and are_linked_or_waiting(tree, stops, parents, waiting)
+
+      prove has_parent(tree, stops, child)
+      prove tree.is_child_of(stops[child].node, stop.node)
       parents[child] = at
       _ = waiting.pop()
     }
 
+    prove every child in waiting { not tree.is_child_of(stops[child].node, stop.node) }
     parents.push(at)
     waiting.push(at)
+  }
+
+  prove every child in 0..stops.size - 1 {
+    has_parent(tree, stops, child) and not waiting.has(child)
   }
 
   parents
@@ -49,9 +68,25 @@ fn parents_of(tree: Tree, stops: [Stop]) -> List<Size> {
 
 // Returns the indexes of the stops that have each word.
 fn holders_by_word(stops: [Stop], word_count: Size) -> List<List<Size>> {
+  claim result.size == word_count
+  claim every word, holders in result { are_holders_of(stops, word, holders) }
+
   var holders = List.filled(word_count, List<Size>())
   for at, stop in stops {
-    for hit in stop.hits { holders[hit.word].push(at) }
+    for done, hit in stop.hits {
+      invariant holders.size == word_count and every word in 0..word_count {
+        every other: Size {
+          holders[word].has(other)
+            == if other == at {
+              has_word(stop.hits[..done], word)
+            } else {
+              other < at and has_word(stops[other].hits, word)
+            }
+        }
+      }
+
+      holders[hit.word].push(at)
+    }
   }
 
   holders
@@ -60,14 +95,49 @@ fn holders_by_word(stops: [Stop], word_count: Size) -> List<List<Size>> {
 // Returns how many edges each stop is from the nearest of the holders. A shortest route goes up and
 // then down, so one pass in each direction finds it.
 fn distances_to(holders: [Size], parents: [Size]) -> List<Int> {
+  proved require lead_to_last(parents) and holders.size > 0
+  proved require every holder in holders { holder < parents.size }
+  claim are_reached(holders, parents, result) and none_is_nearer(holders, parents, result)
+
   longer_than_any_route = parents.size
   var distances = List<Int>.filled(parents.size, longer_than_any_route)
-  for at in holders { distances[at] = 0 }
+  prove every at in 0..parents.size { is_near(holders, parents, at, longer_than_any_route) } by {
+    routes_are_short(parents, at, holders[0])
+  }
+
+  for done, at in holders {
+    invariant are_reached(holders, parents, distances)
+    invariant every holder in holders[..done] { distances[holder] == 0 }
+
+    prove hops(parents, at, at) == 0 and is_near(holders, parents, at, 0)
+    distances[at] = 0
+  }
+
   for at, parent in parents {
+    invariant are_reached(holders, parents, distances)
+    invariant every holder in holders { distances[holder] <= 0 }
+    invariant every child in 0..at { distances[parents[child]] <= distances[child] + 1 }
+
+    proof neighbors_are_near(holders, parents, at, distances[at])
     distances[parent] = min(distances[parent], distances[at] + 1)
   }
 
-  for at, parent in reverse parents { distances[at] = min(distances[at], distances[parent] + 1) }
+  for at, parent in reverse parents {
+    invariant are_reached(holders, parents, distances)
+    invariant every holder in holders { distances[holder] <= 0 }
+    invariant every child in 0..parents.size { distances[parents[child]] <= distances[child] + 1 }
+    invariant every child in at..parents.size { distances[child] <= distances[parents[child]] + 1 }
+
+    proof neighbors_are_near(holders, parents, at, distances[parent])
+    distances[at] = min(distances[at], distances[parent] + 1)
+  }
+
+  prove every at, distance in distances {
+    every holder in holders { distance <= hops(parents, at, holder) }
+  } by {
+    grows_by_one_a_hop(parents, distances, at, holder)
+  }
+
   distances
 }
 

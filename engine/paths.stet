@@ -9,21 +9,7 @@ pub data Stop { node: NodeId, hits: [Hit] }
 pub fn walk_back(tree: Tree, top: NodeId, hits: [Hit]) -> List<Stop> {
   from hits
   proved require are_under(tree, top, hits)
-  claim every j in 0..result.size {
-    every i in 0..j { result[i].node > result[j].node }
-  }
-
-  claim every stop in result {
-    tree.is_within(stop.node, top) and leads_to_hit(tree, stop.node, hits)
-  }
-
-  claim every node in top..tree.nodes.size {
-    if leads_to_hit(tree, node, hits) {
-      any stop in result { stop.node == node }
-    }
-  }
-
-  claim every stop in result { has_own_hits(stop, hits) }
+  claim are_stops_of(tree, top, hits, result)
 
   var stops = List<Stop>(), unread = hits.size
   var node = (hits.last() else return []).node
@@ -37,6 +23,14 @@ pub fn walk_back(tree: Tree, top: NodeId, hits: [Hit]) -> List<Stop> {
       if leads_to_hit(tree, later, hits) {
         any stop in stops { stop.node == later }
       }
+    }
+
+    invariant every j in 0..stops.size {
+      every i in 0..j { stops[i].node > stops[j].node }
+    }
+
+    invariant every stop in stops {
+      stop.node > node and tree.is_within(stop.node, top) and leads_to_hit(tree, stop.node, hits)
     }
 
     invariant every stop in stops { has_own_hits(stop, hits) }
@@ -54,6 +48,23 @@ pub fn walk_back(tree: Tree, top: NodeId, hits: [Hit]) -> List<Stop> {
     parent = tree.nodes[node].parent
     node = if unread > 0 { max(parent, hits[unread - 1].node) } else { parent }
   }
+}
+
+// Whether the stops are just the nodes on the paths from `top` to the hits, from the last to the
+// first, each with its own hits.
+pub spec fn are_stops_of(tree: Tree, top: Int, hits: [Hit], stops: [Stop]) -> Bool {
+  (every j in 0..stops.size {
+    every i in 0..j { stops[i].node > stops[j].node }
+  })
+    and (every stop in stops {
+      tree.is_within(stop.node, top) and leads_to_hit(tree, stop.node, hits)
+    })
+    and (every node in top..tree.nodes.size {
+      if leads_to_hit(tree, node, hits) {
+        any stop in stops { stop.node == node }
+      }
+    })
+    and every stop in stops { has_own_hits(stop, hits) }
 }
 
 // Whether the hits are in order, and are all in the branch of `top`.
