@@ -32,6 +32,35 @@ spec fn Search.is_match(self, top: Int, id: Int, position: Int, word: Str) -> Bo
   @words.has(word) and @index.postings.has_token_at(id, position, word) and @is_left_to(top, id)
 }
 
+// Whether a rank has the true spread and span of its node.
+spec fn Search.is_rank(self, rank: (Int, Int, Int)) -> Bool {
+  opaque
+
+  (spread, span, top) = rank
+  @is_spread(top, spread) and @is_span(top, span)
+}
+
+// Whether some nodes that have a match of every word for `top` are within this many edges of each
+// other, and no such nodes are closer.
+spec fn Search.is_spread(self, top: Int, least: Int) -> Bool {
+  (any nodes: List<NodeId> {
+    @have_every_word(top, nodes) and are_close(@index.tree, nodes, least)
+  })
+    and every nodes: List<NodeId> {
+      if @have_every_word(top, nodes) { not are_close(@index.tree, nodes, least - 1) }
+    }
+}
+
+spec fn Search.have_every_word(self, top: Int, nodes: [NodeId]) -> Bool {
+  every word in @words { @have_word(top, word, nodes) }
+}
+
+spec fn Search.have_word(self, top: Int, word: Str, nodes: [NodeId]) -> Bool {
+  any id in nodes {
+    any position: Size { @is_match(top, id, position, word) }
+  }
+}
+
 // Whether some run of this many tokens has a match of every word for `top`, and no shorter one
 // does.
 spec fn Search.is_span(self, top: Int, shortest: Int) -> Bool {

@@ -7,6 +7,7 @@ part terms, proofs/search, proofs/ranks
 
 import ./engine/choosing { Choice, Query, choose }
 import ./engine/closeness
+import ./engine/distance { are_close }
 import ./engine/postings { Postings, are_distinct }
 import ./engine/pruning { is_cut_from }
 import ./engine/ranking { best_answers, has_answer_at }
@@ -107,7 +108,7 @@ pub fn Index.search(self, words: [Str], kinds: [Str], limit: Size? = none) -> Li
   claim every answer in result { search.shows_own_matches(answer.branch) }
 
   // Each reports how close its own matches really are.
-  claim every answer in result { search.is_span(answer.branch.id, answer.span) }
+  claim every answer in result { search.is_rank(answer.rank()) }
 
   // No node answers twice, and the closest come first.
   claim every j in 0..result.size {

@@ -1,11 +1,14 @@
 // Measures how closely the words of an answer sit together.
-part proofs/routes, proofs/span
+part proofs/routes, proofs/spread, proofs/span
 
 import ./choosing { Choice }
-import ./distance { edges_between, same_both_ways }
+import ./distance {
+  Center, are_around, are_close, close_nodes_have_middle, edge_center, edges_between, is_middle,
+  node_center, nodes_around_are_close, same_both_ways, width_to,
+}
 import ./paths { Stop, are_stops_of, are_under, leads_to_hit, walk_back }
 import ./postings { Hit }
-import ./tree { Tree }
+import ./tree { NodeId, Tree }
 
 // Takes one hit of each word, and counts the edges between the two that are farthest apart. Returns
 // the least that this can be.
@@ -16,24 +19,62 @@ import ./tree { Tree }
 pub fn spread(tree: Tree, choice: Choice, word_count: Size) -> Size {
   proved require has_just_the_words(choice.hits, word_count)
     and are_under(tree, choice.node, choice.hits)
+  claim is_spread(tree, choice.hits, word_count, result)
 
   stops = walk_back(tree, choice.node, choice.hits)
   proof stops_are_joined(tree, choice, stops)
   parents = parents_of(tree, stops)
+  spec layout = Layout { tree, choice, stops, parents }
 
   // The width that takes in the words so far, around each stop and around the edge above it.
   var around_node = List.filled(stops.size, 0), around_edge = List.filled(stops.size, 0)
   for word, holders in holders_by_word(stops, word_count) {
+    invariant around_node.size == stops.size and around_edge.size == stops.size
+    invariant every i in 0..stops.size {
+      are_widths(layout, i, word, around_node[i], around_edge[i])
+    }
+
     proof word_has_holders(tree, choice, stops, word, holders)
     distances = distances_to(holders, parents)
     proof distances_in_edges(tree, choice, stops, parents, word, holders, distances)
     for at, distance in distances {
+      invariant around_node.size == stops.size and around_edge.size == stops.size
+      invariant every i in 0..at {
+        are_widths(layout, i, word + 1, around_node[i], around_edge[i])
+      }
+
+      invariant every i in at..stops.size {
+        are_widths(layout, i, word, around_node[i], around_edge[i])
+      }
+
+      proof widths_grow(layout, distances, at, word, around_node[at], around_edge[at])
       around_node[at] = max(around_node[at], 2 * distance)
       around_edge[at] = max(around_edge[at], 2 * min(distance, distances[parents[at]]) + 1)
     }
   }
 
-  (around_node + around_edge).min() else panic("an answer has at least one hit")
+  spec (of_nodes, of_edges) = (around_node, around_edge)
+  least = (around_node + around_edge).min() else panic("an answer has at least one hit")
+  proof least_width_is_spread(layout, word_count, of_nodes, of_edges, least)
+  least
+}
+
+// Whether some nodes that have every word between them are this close, and none are closer.
+pub spec fn is_spread(tree: Tree, hits: [Hit], word_count: Int, least: Int) -> Bool {
+  (any nodes: List<NodeId> {
+    have_every_word(hits, word_count, nodes) and are_close(tree, nodes, least)
+  })
+    and every nodes: List<NodeId> {
+      if have_every_word(hits, word_count, nodes) { not are_close(tree, nodes, least - 1) }
+    }
+}
+
+pub spec fn have_every_word(hits: [Hit], word_count: Int, nodes: [NodeId]) -> Bool {
+  every word in 0..word_count { have_word(hits, word, nodes) }
+}
+
+pub spec fn have_word(hits: [Hit], word: Int, nodes: [NodeId]) -> Bool {
+  any hit in hits { hit.word == word and nodes.has(hit.node) }
 }
 
 // Returns the index of each stop's parent. The last stop is the top, and counts as its own parent.

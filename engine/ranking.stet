@@ -101,8 +101,10 @@ pub spec fn is_complete(tree: Tree, choice: Choice, word_count: Int) -> Bool {
 }
 
 pub spec fn is_rank_of(tree: Tree, choice: Choice, word_count: Int, rank: (Int, Int, Int)) -> Bool {
-  (_, span, node) = rank
-  node == choice.node and closeness.is_span(tree, choice.hits, word_count, span)
+  (spread, span, node) = rank
+  node == choice.node
+    and closeness.is_spread(tree, choice.hits, word_count, spread)
+    and closeness.is_span(tree, choice.hits, word_count, span)
 }
 
 pub spec fn has_answer_at(answers: [Answer], id: Int) -> Bool {

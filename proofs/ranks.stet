@@ -22,10 +22,65 @@ proof fn ranks_by_word(search: Search, distinct: [Str], choices: [Choice], answe
     }
   }
 
-  claim every answer in answers { search.is_span(answer.branch.id, answer.span) }
+  claim every answer in answers { search.is_rank(answer.rank()) }
 
-  prove every choice in choices { has_same_runs(search, distinct, choice) } by {
-    same_runs(search, distinct, choice)
+  prove every answer in answers {
+    every choice in choices {
+      if ranking.is_rank_of(search.index.tree, choice, distinct.size, answer.rank()) {
+        search.is_rank(answer.rank())
+      }
+    }
+  } by {
+    same_rank(search, distinct, choice, answer.rank())
+  }
+}
+
+proof fn same_rank(search: Search, distinct: [Str], choice: Choice, rank: (Int, Int, Int)) {
+  require has_same_words(search, distinct) and are_distinct(distinct)
+  require has_own_matches(search, distinct, choice)
+  require ranking.is_rank_of(search.index.tree, choice, distinct.size, rank)
+  claim search.is_rank(rank)
+
+  unfold search.is_rank(rank)
+  same_sets(search, distinct, choice)
+  same_runs(search, distinct, choice)
+}
+
+proof fn same_sets(search: Search, distinct: [Str], choice: Choice) {
+  require has_same_words(search, distinct) and are_distinct(distinct)
+  require has_own_matches(search, distinct, choice)
+  claim every nodes: List<NodeId> {
+    search.have_every_word(choice.node, nodes)
+      == closeness.have_every_word(choice.hits, distinct.size, nodes)
+  }
+
+  prove every nodes: List<NodeId> {
+    every word in 0..distinct.size {
+      search.have_word(choice.node, distinct[word], nodes)
+        == closeness.have_word(choice.hits, word, nodes)
+    }
+  } by {
+    same_word_in_set(search, distinct, choice, word, nodes)
+  }
+}
+
+proof fn same_word_in_set(
+  search: Search,
+  distinct: [Str],
+  choice: Choice,
+  word: Int,
+  nodes: [NodeId],
+) {
+  require 0 <= word < distinct.size and are_distinct(distinct)
+  require has_own_matches(search, distinct, choice)
+  claim search.have_word(choice.node, distinct[word], nodes)
+    == closeness.have_word(choice.hits, word, nodes)
+
+  prove every hit in choice.hits {
+    if hit.word == word {
+      pruning.has_hit(choice.hits, distinct, hit.node, hit.position, distinct[word])
+        and search.is_match(choice.node, hit.node, hit.position, distinct[word])
+    }
   }
 }
 
