@@ -32,6 +32,13 @@ spec fn Search.is_match(self, top: Int, id: Int, position: Int, word: Str) -> Bo
   @words.has(word) and @index.postings.has_token_at(id, position, word) and @is_left_to(top, id)
 }
 
+// Whether each of the answers ranks before the node `top`, by its true spread and span.
+spec fn Search.ranks_after(self, top: Int, answers: [Answer]) -> Bool {
+  any rank: (Size, Size, NodeId) {
+    rank.2 == top and @is_rank(rank) and ranking.all_beat(answers, rank)
+  }
+}
+
 // Whether a rank has the true spread and span of its node.
 spec fn Search.is_rank(self, rank: (Int, Int, Int)) -> Bool {
   opaque

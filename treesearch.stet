@@ -117,7 +117,11 @@ pub fn Index.search(self, words: [Str], kinds: [Str], limit: Size? = none) -> Li
     }
   }
 
+  // A limit keeps the best.
   claim if limit is some(most) { result.size <= most }
+  claim every id in 0..@tree.nodes.size {
+    if search.qualifies(id) and not has_answer_at(result, id) { search.ranks_after(id, result) }
+  }
 
   if words.is_empty() { return [] }
 
@@ -132,6 +136,7 @@ pub fn Index.search(self, words: [Str], kinds: [Str], limit: Size? = none) -> Li
   answers = best_answers(@tree, choices, distinct_words, limit)
 
   proof ranks_by_word(search, distinct_words, choices, answers)
+  proof dropped_by_word(search, distinct_words, choices, answers)
   proof shown_by_word(search, distinct_words, choices, answers)
 
   answers

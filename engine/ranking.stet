@@ -28,6 +28,10 @@ pub fn best_answers(tree: Tree, choices: [Choice], words: [Str], limit: Size?) -
   }
 
   claim every choice in choices { has_answer_at(result, choice.node) or limit == result.size }
+  claim every choice in choices {
+    has_answer_at(result, choice.node) or ranks_after(tree, choice, words.size, result)
+  }
+
   claim every j in 0..result.size {
     every i in 0..j {
       result[i].branch.id != result[j].branch.id and result[i].rank() < result[j].rank()
@@ -35,6 +39,7 @@ pub fn best_answers(tree: Tree, choices: [Choice], words: [Str], limit: Size?) -
   }
 
   var ranking = ranked(tree, choices, words.size)
+  spec whole = ranking
   if limit is some(most) { ranking.truncate(most) }
 
   var answers = List<Answer>()
@@ -51,6 +56,14 @@ pub fn best_answers(tree: Tree, choices: [Choice], words: [Str], limit: Size?) -
       spread: entry.spread,
       span: entry.span,
     })
+  }
+
+  prove every place, entry in whole {
+    if place < answers.size {
+      answers[place].branch.id == entry.node
+    } else {
+      all_beat(answers, entry.rank())
+    }
   }
 
   answers
@@ -105,6 +118,16 @@ pub spec fn is_rank_of(tree: Tree, choice: Choice, word_count: Int, rank: (Int, 
   node == choice.node
     and closeness.is_spread(tree, choice.hits, word_count, spread)
     and closeness.is_span(tree, choice.hits, word_count, span)
+}
+
+pub spec fn ranks_after(tree: Tree, choice: Choice, word_count: Int, answers: [Answer]) -> Bool {
+  any rank: (Size, Size, NodeId) {
+    is_rank_of(tree, choice, word_count, rank) and all_beat(answers, rank)
+  }
+}
+
+pub spec fn all_beat(answers: [Answer], rank: (Int, Int, Int)) -> Bool {
+  every answer in answers { answer.rank() < rank }
 }
 
 pub spec fn has_answer_at(answers: [Answer], id: Int) -> Bool {

@@ -35,6 +35,27 @@ proof fn ranks_by_word(search: Search, distinct: [Str], choices: [Choice], answe
   }
 }
 
+proof fn dropped_by_word(search: Search, distinct: [Str], choices: [Choice], answers: [Answer]) {
+  tree = search.index.tree
+
+  require has_same_words(search, distinct) and are_distinct(distinct)
+  require every choice in choices { has_own_matches(search, distinct, choice) }
+
+  claim every choice in choices {
+    if ranking.ranks_after(tree, choice, distinct.size, answers) {
+      search.ranks_after(choice.node, answers)
+    }
+  }
+
+  prove every choice in choices {
+    every rank: (Size, Size, NodeId) {
+      if ranking.is_rank_of(tree, choice, distinct.size, rank) { search.is_rank(rank) }
+    }
+  } by {
+    same_rank(search, distinct, choice, rank)
+  }
+}
+
 proof fn same_rank(search: Search, distinct: [Str], choice: Choice, rank: (Int, Int, Int)) {
   require has_same_words(search, distinct) and are_distinct(distinct)
   require has_own_matches(search, distinct, choice)
