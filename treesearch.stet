@@ -11,7 +11,7 @@ import ./engine/distance { are_close }
 import ./engine/postings { Postings, are_distinct }
 import ./engine/pruning { is_cut_from }
 import ./engine/ranking { best_answers, has_answer_at }
-import ./engine/tree { Tree, flatten }
+import ./engine/tree { Tree, flatten, most_tokens }
 
 pub type Node = tree.Node
 pub type NodeId = tree.NodeId
@@ -38,6 +38,16 @@ pub type Index { tree: Tree, postings: Postings }
       }
     }
   }
+  // So that any span fits in a Size.
+  claim every id: NodeId {
+    every position: Size {
+      every token: Text {
+        if @postings.has_token_at(id, position, token) {
+          @tree.number_of(id, position) < most_tokens
+        }
+      }
+    }
+  }
 
 pub fn Index.new(root: Node) -> Index {
   // The index has just the caller's nodes, with their kinds and labels.
@@ -57,6 +67,8 @@ pub fn Index.new(root: Node) -> Index {
     node.tokens_before
       == range_list(0, id).sum(earlier => result.tree.tokens_in(root, earlier).size)
   }
+
+  claim terminates
 
   (flat_tree, tokens) = flatten(root)
   Index { tree: flat_tree, postings: Postings(tokens) }
@@ -123,6 +135,10 @@ pub fn Index.search(self, words: [Str], kinds: [Str], limit: Size? = none) -> Li
     if search.qualifies(id) and not has_answer_at(result, id) { search.ranks_after(id, result) }
   }
 
+  // Its only recursion halves the list of words, so that's never more than 50 levels deep.
+  claim terminates
+  claim never panics except ["deep recursion"]
+
   if words.is_empty() { return [] }
 
   distinct_words = Set.of(words).keys()
@@ -159,6 +175,7 @@ fn Index.query(self, words: [Str], kinds: [Str]) -> Query {
 pub fn Index.path_to(self, id: NodeId) -> List<Size> {
   // By the claims of `Index.new`, that path leads to the same node in the caller's tree.
   claim result == @tree.path_of(id)
+  claim terminates
 
   @tree.path_to(id)
 }

@@ -8,7 +8,7 @@ import ./distance {
 }
 import ./paths { Stop, are_stops_of, are_under, leads_to_hit, walk_back }
 import ./postings { Hit }
-import ./tree { NodeId, Tree }
+import ./tree { NodeId, Tree, most_tokens }
 
 // Takes one hit of each word, and counts the edges between the two that are farthest apart. Returns
 // the least that this can be.
@@ -20,6 +20,7 @@ pub fn spread(tree: Tree, choice: Choice, word_count: Size) -> Size {
   proved require has_just_the_words(choice.hits, word_count)
     and are_under(tree, choice.node, choice.hits)
   claim is_spread(tree, choice.hits, word_count, result)
+  claim never panics
 
   stops = walk_back(tree, choice.node, choice.hits)
   proof stops_are_joined(tree, choice, stops)
@@ -34,6 +35,8 @@ pub fn spread(tree: Tree, choice: Choice, word_count: Size) -> Size {
       are_widths(layout, i, word, around_node[i], around_edge[i])
     }
 
+    invariant every width in around_node { width <= 2 * stops.size }
+
     proof word_has_holders(tree, choice, stops, word, holders)
     distances = distances_to(holders, parents)
     proof distances_in_edges(tree, choice, stops, parents, word, holders, distances)
@@ -46,6 +49,8 @@ pub fn spread(tree: Tree, choice: Choice, word_count: Size) -> Size {
       invariant every i in at..stops.size {
         are_widths(layout, i, word, around_node[i], around_edge[i])
       }
+
+      invariant every width in around_node { width <= 2 * stops.size }
 
       proof widths_grow(layout, distances, at, word, around_node[at], around_edge[at])
       around_node[at] = max(around_node[at], 2 * distance)
@@ -109,6 +114,10 @@ fn parents_of(tree: Tree, stops: [Stop]) -> List<Size> {
 
 // Returns the indexes of the stops that have each word.
 fn holders_by_word(stops: [Stop], word_count: Size) -> List<List<Size>> {
+  proved require every stop in stops {
+    every hit in stop.hits { hit.word < word_count }
+  }
+
   claim result.size == word_count
   claim every word, holders in result { are_holders_of(stops, word, holders) }
 
@@ -186,6 +195,7 @@ fn distances_to(holders: [Size], parents: [Size]) -> List<Int> {
 pub fn span(tree: Tree, hits: [Hit], word_count: Size) -> Size {
   proved require has_just_the_words(hits, word_count) and are_in_reading_order(tree, hits)
   claim is_span(tree, hits, word_count, result)
+  claim never panics
 
   // The run goes from hits[first] to `last`, and `counts` says how often it has each word.
   var counts = List.filled(word_count, 0), missing = word_count, first = 0
@@ -194,6 +204,7 @@ pub fn span(tree: Tree, hits: [Hit], word_count: Size) -> Size {
     invariant counts.size == word_count and are_counts(counts, hits, first, at)
     invariant missing == counts.count(count => count == 0)
     invariant is_shortest_so_far(tree, hits[..at], word_count, shortest)
+    invariant missing > 0 or shortest is not none
 
     if counts[last.word] == 0 { missing -= 1 }
     counts[last.word] += 1
@@ -214,6 +225,8 @@ pub fn span(tree: Tree, hits: [Hit], word_count: Size) -> Size {
     }
   }
 
+  prove every count in counts { count > 0 }
+  prove missing == 0
   shortest else panic("an answer has every word")
 }
 
@@ -227,12 +240,15 @@ pub spec fn has_just_the_words(hits: [Hit], word_count: Int) -> Bool {
 }
 
 pub spec fn are_in_reading_order(tree: Tree, hits: [Hit]) -> Bool {
-  (every hit in hits { hit.node < tree.nodes.size }) and every j in 0..hits.size {
-    every i in 0..j {
-      tree.number_of(hits[i].node, hits[i].position)
-        < tree.number_of(hits[j].node, hits[j].position)
+  (every hit in hits {
+    hit.node < tree.nodes.size and tree.number_of(hit.node, hit.position) < most_tokens
+  })
+    and every j in 0..hits.size {
+      every i in 0..j {
+        tree.number_of(hits[i].node, hits[i].position)
+          < tree.number_of(hits[j].node, hits[j].position)
+      }
     }
-  }
 }
 
 // Whether some run of this length has every word, and no shorter one does.

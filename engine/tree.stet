@@ -17,6 +17,9 @@ pub data Node {
 // A node's place in document order, which has each node before its children. The root's is 0.
 pub type NodeId = Size
 
+// A document's tokens are counted in a Size, and this is the largest.
+pub const most_tokens = 1 << 56
+
 pub data FlatNode {
   kind: Text,
   label: Text,
@@ -134,9 +137,10 @@ type Visit { id: NodeId, children: [Node], next_child: Size = 0 }
 pub fn flatten(root: Node) -> (Tree, List<[Text]>) {
   claim result.0.is_copy_of(root) and counts_tokens(result.0.nodes, result.1)
   claim every id, own in result.1 { own == result.0.tokens_in(root, id) }
+  claim result.1.sum(own => own.size) <= most_tokens
 
   var nodes: List<FlatNode> = [flat_node(root, parent: 0, sibling_index: 0, tokens_before: 0)]
-  var tokens: List<[Text]> = [root.tokens], token_count = root.tokens.size
+  var tokens: List<[Text]> = [root.tokens], token_count: Size = root.tokens.size
   var open: List<Visit> = [Visit { id: 0, children: root.children }]
   spec var originals: List<Node> = [root]
   while open.pop() is some(visit) {
@@ -188,6 +192,8 @@ pub fn flatten(root: Node) -> (Tree, List<[Text]>) {
 
     invariant counts_tokens(nodes, tokens) and token_count == tokens.sum(own => own.size)
     invariant every id, own in tokens { own == originals[id].tokens }
+
+    decreases open.sum(held => passes_left(held))
 
     child = visit.children.get(visit.next_child) else {
       nodes[visit.id].end = nodes.size

@@ -27,6 +27,20 @@ spec fn has_child(nodes: [FlatNode], parent: Int, index: Int) -> Bool {
   }
 }
 
+// `flatten` takes one pass to open each node and one to close it.
+spec fn passes_for(node: Node) -> Int {
+  claim result >= 2
+
+  2 + node.children.sum(child => passes_for(child))
+}
+
+spec fn passes_left(visit: Visit) -> Int {
+  claim result >= 1
+
+  unvisited = visit.children[min(visit.next_child, visit.children.size)..]
+  1 + unvisited.sum(child => passes_for(child))
+}
+
 spec fn are_originals(tree: Tree, originals: [Node]) -> Bool {
   are_copies(tree.nodes, originals)
     and every id, original in originals { has_children(tree.nodes, id, original.children.size) }
