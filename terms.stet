@@ -2,11 +2,11 @@
 // the index and the query alone, and use none of the code that finds or measures them.
 part of treesearch
 
-spec data Search { index: Index, words: [Str], kinds: [Str] }
+pub spec data Search { index: Index, words: [Str], kinds: [Str] }
 
 // Whether a node is of a permitted kind, and holds every word once its answering descendants are
 // set aside. A limit plays no part in that.
-spec fn Search.qualifies(self, top: Int) -> Bool {
+pub spec fn Search.qualifies(self, top: Int) -> Bool {
   decreases (max(@index.tree.nodes.size - top, 0), 1)
 
   nodes = @index.tree.nodes
@@ -19,7 +19,7 @@ spec fn Search.qualifies(self, top: Int) -> Bool {
 }
 
 // Whether the node `id` is in the branch of `top`, and not in that of an answer below `top`.
-spec fn Search.is_left_to(self, top: Int, id: Int) -> Bool {
+pub spec fn Search.is_left_to(self, top: Int, id: Int) -> Bool {
   decreases (max(@index.tree.nodes.size - top, 0), 0)
 
   @index.tree.is_within(id, top) and not any below in top + 1..@index.tree.nodes[top].end {
@@ -28,19 +28,19 @@ spec fn Search.is_left_to(self, top: Int, id: Int) -> Bool {
 }
 
 // Whether the node `id` has this query word at this position, and it counts for `top`.
-spec fn Search.is_match(self, top: Int, id: Int, position: Int, word: Str) -> Bool {
+pub spec fn Search.is_match(self, top: Int, id: Int, position: Int, word: Str) -> Bool {
   @words.has(word) and @index.postings.has_token_at(id, position, word) and @is_left_to(top, id)
 }
 
 // Whether each of the answers ranks before the node `top`, by its true spread and span.
-spec fn Search.ranks_after(self, top: Int, answers: [Answer]) -> Bool {
+pub spec fn Search.ranks_after(self, top: Int, answers: [Answer]) -> Bool {
   any rank: (Size, Size, NodeId) {
     rank.2 == top and @is_rank(rank) and ranking.all_beat(answers, rank)
   }
 }
 
 // Whether a rank has the true spread and span of its node.
-spec fn Search.is_rank(self, rank: (Int, Int, Int)) -> Bool {
+pub spec fn Search.is_rank(self, rank: (Int, Int, Int)) -> Bool {
   opaque
 
   (spread, span, top) = rank
@@ -49,7 +49,7 @@ spec fn Search.is_rank(self, rank: (Int, Int, Int)) -> Bool {
 
 // Whether some nodes that have a match of every word for `top` are within this many edges of each
 // other, and no such nodes are closer.
-spec fn Search.is_spread(self, top: Int, least: Int) -> Bool {
+pub spec fn Search.is_spread(self, top: Int, least: Int) -> Bool {
   (any nodes: List<NodeId> {
     @have_every_word(top, nodes) and are_close(@index.tree, nodes, least)
   })
@@ -58,11 +58,11 @@ spec fn Search.is_spread(self, top: Int, least: Int) -> Bool {
     }
 }
 
-spec fn Search.have_every_word(self, top: Int, nodes: [NodeId]) -> Bool {
+pub spec fn Search.have_every_word(self, top: Int, nodes: [NodeId]) -> Bool {
   every word in @words { @have_word(top, word, nodes) }
 }
 
-spec fn Search.have_word(self, top: Int, word: Str, nodes: [NodeId]) -> Bool {
+pub spec fn Search.have_word(self, top: Int, word: Str, nodes: [NodeId]) -> Bool {
   any id in nodes {
     any position: Size { @is_match(top, id, position, word) }
   }
@@ -70,7 +70,7 @@ spec fn Search.have_word(self, top: Int, word: Str, nodes: [NodeId]) -> Bool {
 
 // Whether some run of this many tokens has a match of every word for `top`, and no shorter one
 // does.
-spec fn Search.is_span(self, top: Int, shortest: Int) -> Bool {
+pub spec fn Search.is_span(self, top: Int, shortest: Int) -> Bool {
   (any start: Int { @is_full_run(top, start, shortest) }) and every start: Int {
     every length: Int {
       if @is_full_run(top, start, length) { shortest <= length }
@@ -78,11 +78,11 @@ spec fn Search.is_span(self, top: Int, shortest: Int) -> Bool {
   }
 }
 
-spec fn Search.is_full_run(self, top: Int, start: Int, length: Int) -> Bool {
+pub spec fn Search.is_full_run(self, top: Int, start: Int, length: Int) -> Bool {
   every word in @words { @run_has(top, word, start, length) }
 }
 
-spec fn Search.run_has(self, top: Int, word: Str, start: Int, length: Int) -> Bool {
+pub spec fn Search.run_has(self, top: Int, word: Str, start: Int, length: Int) -> Bool {
   any id: NodeId {
     any position: Size {
       @is_match(top, id, position, word)
@@ -91,7 +91,7 @@ spec fn Search.run_has(self, top: Int, word: Str, start: Int, length: Int) -> Bo
   }
 }
 
-spec fn Search.shows_own_matches(self, branch: Branch) -> Bool {
+pub spec fn Search.shows_own_matches(self, branch: Branch) -> Bool {
   every id: NodeId {
     every position: Size {
       every word: Text {
