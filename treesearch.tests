@@ -106,6 +106,12 @@ test "among equal spreads, the answer with fewer tokens between its words comes 
     == [(3, 0, 2), (0, 0, 5), (2, 2, 2), (1, 2, 5)]
 }
 
+test "a set-aside branch lengthens its ancestor's span, and lends it no matches" {
+  root = node("shop", "red", [node("item", "wool and red"), node("note", "wool")])
+  answers = Index(root).search(["red", "wool"], ["shop", "item"])
+  expect answers.map(answer => (answer.branch.id, answer.span)) == [(1, 3), (0, 5)]
+}
+
 test "a limit keeps the best answers, and those that it drops are still set aside" {
   far = node("item", "", [node("note", "red"), node("note", "wool")])
   index = Index(node("shop", "", [far, node("item", "red wool"), far]))

@@ -105,3 +105,31 @@ test "random trees and queries" (seed: u32) {
     expect_agreement(root, words, kinds)
   }
 }
+
+// The trees above are so full of words that their answers are seldom more than a few edges wide.
+test "random trees whose words are far apart" (seed: u32) {
+  var rng = random.new(seed)
+  var nodes = List.filled(80, Node { kind: "note", tokens: ["filler"] }), depths: List<Size> = [0]
+  for at in 1..nodes.size {
+    depths.push(max(1, depths[at - 1] + 1 - rng.below(2) * rng.below(5)))
+  }
+
+  nodes[0].kind = "item"
+  for word in vocabulary {
+    for _ in 0..=rng.below(3) { nodes[rng.below(nodes.size)].tokens.push(word) }
+  }
+
+  root = tree_of(nodes, depths)
+  for word_count in 2..=5 { expect_agreement(root, vocabulary[..word_count], ["item"]) }
+}
+
+// The last two are the same letter, composed and decomposed.
+const odd_texts: List<Text> = ["", " ", "a", "A", "a b", "\u{e9}", "e\u{301}"]
+
+test "tokens and kinds that are empty, or nearly alike, only match themselves" {
+  children = odd_texts.map(text => Node { kind: text, tokens: [text, "filler", text] })
+  root = Node { kind: "item", children }
+  for word in odd_texts {
+    for other in odd_texts { expect_agreement(root, [word, other], ["item", word]) }
+  }
+}

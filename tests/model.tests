@@ -89,16 +89,18 @@ pub fn spread(answer: Expected, words: [Str]) -> Int {
 // Tries every run of tokens, from the shortest up.
 pub fn span(nodes: [Located], answer: Expected, words: [Str]) -> Int {
   // The tokens of other nodes take up room, but don't match.
-  var stream = List<Text>()
+  var stream = List<Text?>()
   for node in nodes {
     for token in node.tokens {
-      stream.push(if answer.matching.has(node) { token } else { "" })
+      stream.push(if answer.matching.has(node) { token } else { none })
     }
   }
 
   for length in 1..=stream.size {
     for start in 0..=stream.size - length {
-      if words.all(word => stream[start..start + length].has(word)) { return length }
+      if words.all(word => stream[start..start + length].any(token => token == word)) {
+        return length
+      }
     }
   }
 
