@@ -30,7 +30,6 @@ pub fn spread(tree: Tree, choice: Choice, word_count: Size) -> Size {
   // The width that takes in the words so far, around each stop and around the edge above it.
   var around_node = List.filled(stops.size, 0), around_edge = List.filled(stops.size, 0)
   for word, holders in holders_by_word(stops, word_count) {
-    invariant around_node.size == stops.size and around_edge.size == stops.size
     invariant every i in 0..stops.size {
       are_widths(layout, i, word, around_node[i], around_edge[i])
     }
@@ -41,7 +40,6 @@ pub fn spread(tree: Tree, choice: Choice, word_count: Size) -> Size {
     distances = distances_to(holders, parents)
     proof distances_in_edges(tree, choice, stops, parents, word, holders, distances)
     for at, distance in distances {
-      invariant around_node.size == stops.size and around_edge.size == stops.size
       invariant every i in 0..at {
         are_widths(layout, i, word + 1, around_node[i], around_edge[i])
       }
@@ -49,8 +47,6 @@ pub fn spread(tree: Tree, choice: Choice, word_count: Size) -> Size {
       invariant every i in at..stops.size {
         are_widths(layout, i, word, around_node[i], around_edge[i])
       }
-
-      invariant every width in around_node { width <= 2 * stops.size }
 
       proof widths_grow(layout, distances, at, word, around_node[at], around_edge[at])
       around_node[at] = max(around_node[at], 2 * distance)
@@ -94,13 +90,10 @@ fn parents_of(tree: Tree, stops: [Stop]) -> List<Size> {
     while waiting.last() is some(child) and stops[child].node < tree.nodes[stop.node].end {
       invariant parents.size == at and are_linked_or_waiting(tree, stops, parents, waiting)
 
-      prove has_parent(tree, stops, child)
-      prove tree.is_child_of(stops[child].node, stop.node)
       parents[child] = at
       _ = waiting.pop()
     }
 
-    prove every child in waiting { not tree.is_child_of(stops[child].node, stop.node) }
     parents.push(at)
     waiting.push(at)
   }
@@ -159,13 +152,13 @@ fn distances_to(holders: [Size], parents: [Size]) -> List<Int> {
     invariant are_reached(holders, parents, distances)
     invariant every holder in holders[..done] { distances[holder] == 0 }
 
-    prove hops(parents, at, at) == 0 and is_near(holders, parents, at, 0)
     distances[at] = 0
   }
 
   for at, parent in parents {
     invariant are_reached(holders, parents, distances)
-    invariant every holder in holders { distances[holder] <= 0 }
+
+    // A stop is no more than one edge farther than any of its children.
     invariant every child in 0..at { distances[parents[child]] <= distances[child] + 1 }
 
     proof neighbors_are_near(holders, parents, at, distances[at])
@@ -173,12 +166,10 @@ fn distances_to(holders: [Size], parents: [Size]) -> List<Int> {
   }
 
   for at, parent in reverse parents {
-    invariant are_reached(holders, parents, distances)
     invariant every holder in holders { distances[holder] <= 0 }
     invariant every child in 0..parents.size { distances[parents[child]] <= distances[child] + 1 }
     invariant every child in at..parents.size { distances[child] <= distances[parents[child]] + 1 }
 
-    proof neighbors_are_near(holders, parents, at, distances[parent])
     distances[at] = min(distances[at], distances[parent] + 1)
   }
 
@@ -225,8 +216,6 @@ pub fn span(tree: Tree, hits: [Hit], word_count: Size) -> Size {
     }
   }
 
-  prove every count in counts { count > 0 }
-  prove missing == 0
   shortest else panic("an answer has every word")
 }
 
@@ -239,6 +228,7 @@ pub spec fn has_just_the_words(hits: [Hit], word_count: Int) -> Bool {
   }
 }
 
+// Whether the hits' token numbers go up, and stay small enough for a span to fit in a Size.
 pub spec fn are_in_reading_order(tree: Tree, hits: [Hit]) -> Bool {
   (every hit in hits {
     hit.node < tree.nodes.size and tree.number_of(hit.node, hit.position) < most_tokens

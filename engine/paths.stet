@@ -39,7 +39,6 @@ pub fn walk_back(tree: Tree, top: NodeId, hits: [Hit]) -> List<Stop> {
     end = unread
     while unread > 0 and hits[unread - 1].node == node { unread -= 1 }
 
-    prove are_in_order(hits[unread..end])
     stops.push(Stop { node, hits: hits[unread..end] })
     prove has_own_hits(stops[stops.size - 1], hits)
     if node == top { return stops }

@@ -82,7 +82,6 @@ pub fn prune(tree: Tree, choice: Choice, words: [Str]) -> Branch {
         and (branch.id == choice.node or tree.nodes[branch.id].parent < stops[at - 1].node)
     }
 
-    invariant at == 0 or stops[at - 1].node != choice.node or waiting.size == 1
     invariant every id: NodeId {
       every position: Size {
         every word: Text {

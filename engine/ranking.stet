@@ -45,11 +45,6 @@ pub fn best_answers(tree: Tree, choices: [Choice], words: [Str], limit: Size?) -
   var answers = List<Answer>()
   for place, entry in ranking {
     invariant answers.size == place
-    invariant every i, answer in answers {
-      is_answer_for(tree, words, choices[ranking[i].at], answer)
-        and answer.spread == ranking[i].spread
-        and answer.span == ranking[i].span
-    }
 
     answers.push(Answer {
       branch: prune(tree, choices[entry.at], words),

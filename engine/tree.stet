@@ -45,6 +45,7 @@ pub type Tree { pub readonly nodes: List<FlatNode> }
       if id < @nodes[above].end { above <= node.parent and node.end <= @nodes[above].end }
     }
   }
+  // Earlier siblings have lower ids.
   claim are_siblings_in_order(@nodes)
 
 spec fn are_siblings_in_order(nodes: [FlatNode]) -> Bool {

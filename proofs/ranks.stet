@@ -62,7 +62,6 @@ proof fn same_rank(search: Search, distinct: [Str], choice: Choice, rank: (Int, 
   require ranking.is_rank_of(search.index.tree, choice, distinct.size, rank)
   claim search.is_rank(rank)
 
-  unfold search.is_rank(rank)
   same_sets(search, distinct, choice)
   same_runs(search, distinct, choice)
 }
@@ -125,29 +124,6 @@ proof fn same_runs(search: Search, distinct: [Str], choice: Choice) {
         search.run_has(choice.node, distinct[word], start, length)
           == closeness.run_has(search.index.tree, choice.hits, word, start, length)
       }
-    }
-  } by {
-    same_word_in_run(search, distinct, choice, word, start, length)
-  }
-}
-
-proof fn same_word_in_run(
-  search: Search,
-  distinct: [Str],
-  choice: Choice,
-  word: Int,
-  start: Int,
-  length: Int,
-) {
-  require 0 <= word < distinct.size and are_distinct(distinct)
-  require has_own_matches(search, distinct, choice)
-  claim search.run_has(choice.node, distinct[word], start, length)
-    == closeness.run_has(search.index.tree, choice.hits, word, start, length)
-
-  prove every hit in choice.hits {
-    if hit.word == word {
-      pruning.has_hit(choice.hits, distinct, hit.node, hit.position, distinct[word])
-        and search.is_match(choice.node, hit.node, hit.position, distinct[word])
     }
   }
 }

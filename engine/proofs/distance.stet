@@ -12,7 +12,6 @@ proof fn step_up(tree: Tree, child: Int, other: Int) {
   decreases other
 
   if other > child { step_up(tree, child, tree.nodes[other].parent) }
-  same_both_ways(tree, parent, other)
 }
 
 // A route into a branch goes through its top.
@@ -89,6 +88,7 @@ proof fn climb_to_middle(tree: Tree, top: Int, nodes: [NodeId], width: Int, at: 
   }
 
   if at == top or width == 2 * climbed {
+    // The center is this node.
     prove is_middle(tree, top, nodes, width, at)
     return
   }
@@ -102,8 +102,8 @@ proof fn climb_to_middle(tree: Tree, top: Int, nodes: [NodeId], width: Int, at: 
   }
 
   if width == 2 * climbed + 1 {
+    // The center is the middle of the edge above it.
     prove are_around(tree, nodes, edge_center(at, parent), width)
-    prove is_middle(tree, top, nodes, width, at)
   } else {
     climb_to_middle(tree, top, nodes, width, parent, climbed + 1)
   }

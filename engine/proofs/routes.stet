@@ -98,12 +98,6 @@ proof fn word_has_holders(tree: Tree, choice: Choice, stops: [Stop], word: Int, 
     tree.is_within(hit.node, hit.node) and leads_to_hit(tree, hit.node, choice.hits)
   }
 
-  prove every hit in choice.hits {
-    any at in 0..stops.size {
-      stops[at].node == hit.node and has_word(stops[at].hits, hit.word)
-    }
-  }
-
   prove every at in 0..stops.size {
     if has_word(stops[at].hits, word) { holders.has(at) }
   }
@@ -149,11 +143,6 @@ proof fn stops_are_joined(tree: Tree, choice: Choice, stops: [Stop]) {
   require are_under(tree, choice.node, choice.hits)
   require are_stops_of(tree, choice.node, choice.hits, stops)
   claim are_joined(tree, stops)
-
-  prove every child in 0..stops.size - 1 { has_parent(tree, stops, child) } by {
-    prove stops[child].node > stops[stops.size - 1].node
-    prove leads_to_hit(tree, tree.nodes[stops[child].node].parent, choice.hits)
-  }
 }
 
 proof fn hops_are_edges(tree: Tree, stops: [Stop], parents: [Size], a: Int, b: Int) {
@@ -163,10 +152,7 @@ proof fn hops_are_edges(tree: Tree, stops: [Stop], parents: [Size], a: Int, b: I
   decreases 2 * stops.size - a - b
 
   (lower, upper) = (min(a, b), max(a, b))
-  if a != b {
-    hops_are_edges(tree, stops, parents, parents[lower], upper)
-    same_both_ways(tree, stops[parents[lower]].node, stops[upper].node)
-  }
+  if a != b { hops_are_edges(tree, stops, parents, parents[lower], upper) }
 }
 
 proof fn routes_are_short(parents: [Size], a: Int, b: Int) {
@@ -182,12 +168,7 @@ proof fn parent_is_one_hop(parents: [Size], child: Int, other: Int) {
   claim -1 <= hops(parents, child, other) - hops(parents, parents[child], other) <= 1
   decreases parents.size - other
 
-  if other < child {
-    parent_is_one_hop(parents, child, parents[other])
-    prove hops(parents, parents[other], child) == hops(parents, child, parents[other])
-    prove hops(parents, parents[other], parents[child])
-      == hops(parents, parents[child], parents[other])
-  }
+  if other < child { parent_is_one_hop(parents, child, parents[other]) }
 }
 
 proof fn neighbors_are_near(holders: [Size], parents: [Size], child: Int, distance: Int) {

@@ -33,8 +33,6 @@ proof fn runs_that_end_at(tree: Tree, hits: [Hit], counts: [Int], first: Int, la
         is_full_run(tree, hits[..last], counts.size, start, length) or (is_full and width <= length)
       }
     }
-  } by {
-    prove run_has(tree, hits[..last + 1], hits[first].word, start, length)
   }
 
   claim every start: Int {
@@ -45,9 +43,5 @@ proof fn runs_that_end_at(tree: Tree, hits: [Hit], counts: [Int], first: Int, la
     }
   }
 
-  prove hits[first + 1..last + 1].count(hit => hit.word == hits[first].word) == 0
   prove every at in first + 1..last + 1 { hits[at].word != hits[first].word }
-  prove every word, count in counts {
-    count == 0 or any at in first..last + 1 { hits[at].word == word }
-  }
 }

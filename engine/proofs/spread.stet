@@ -63,36 +63,6 @@ proof fn widths_grow(
     max(of_node, 2 * distances[at]),
     max(of_edge, 2 * to_edge + 1),
   )
-
-  (node, parent) = (stops[at].node, stops[parents[at]].node)
-  width_grows(layout, node_center(node), word, of_node, distances[at], distances[at])
-  width_grows(
-    layout,
-    edge_center(node, parent),
-    word,
-    of_edge,
-    distances[at],
-    distances[parents[at]],
-  )
-}
-
-proof fn width_grows(
-  layout: Layout,
-  center: Center,
-  word: Int,
-  width: Int,
-  from_lower: Int,
-  from_upper: Int,
-) {
-  require word >= 0 and is_width(layout, center, word, width)
-  require is_nearest(layout.tree, layout.choice.hits, word, center.lower, from_lower)
-  require is_nearest(layout.tree, layout.choice.hits, word, center.upper, from_upper)
-
-  needed = 2 * min(from_lower, from_upper) + center.length
-  claim is_width(layout, center, word + 1, max(width, needed))
-
-  prove takes_in_word(layout, center, word, max(width, needed))
-  prove not takes_in_word(layout, center, word, needed - 1)
 }
 
 proof fn least_width_is_spread(
@@ -152,9 +122,7 @@ proof fn widths_fit(layout: Layout, at: Int, word_count: Int, of_node: Int, of_e
   require layout.is_valid() and are_widths(layout, at, word_count, of_node, of_edge)
   claim can_fit(layout, word_count, of_node) and can_fit(layout, word_count, of_edge)
 
-  unfold are_widths(layout, at, word_count, of_node, of_edge)
   (node, parent) = (layout.stops[at].node, layout.stops[layout.parents[at]].node)
-  prove edges_between(layout.tree, parent, parent) == 0
   hits_around_fit(layout, node_center(node), word_count, of_node)
   hits_around_fit(layout, edge_center(node, parent), word_count, of_edge)
 }
@@ -172,7 +140,6 @@ proof fn hits_around_fit(layout: Layout, center: Center, word_count: Int, width:
     if width_to(tree, center, hit.node) <= width { nodes.has(hit.node) }
   }
 
-  prove have_every_word(hits, word_count, nodes)
   nodes_around_are_close(tree, nodes, center, width)
 }
 
@@ -186,9 +153,6 @@ proof fn less_does_not_fit(
 ) {
   require are_widths(layout, at, word_count, of_node, of_edge) and less < min(of_node, of_edge)
   claim not fits_at(layout, at, word_count, less)
-
-  unfold are_widths(layout, at, word_count, of_node, of_edge)
-  unfold fits_at(layout, at, word_count, less)
 }
 
 proof fn close_nodes_fit_at_a_stop(layout: Layout, word_count: Int, nodes: [NodeId], width: Int) {
@@ -200,19 +164,8 @@ proof fn close_nodes_fit_at_a_stop(layout: Layout, word_count: Int, nodes: [Node
   claim any at in 0..layout.stops.size { fits_at(layout, at, word_count, width) }
 
   picked = hits.map(hit => hit.node).filter(node => nodes.has(node))
-  prove every hit in hits {
-    if nodes.has(hit.node) { picked.has(hit.node) }
-  }
 
-  prove every node in picked {
-    nodes.has(node) and any hit in hits { hit.node == node }
-  }
-
-  prove have_every_word(hits, word_count, picked) and have_word(hits, 0, picked)
   close_nodes_have_middle(tree, top, picked, width)
-  prove every middle in 0..tree.nodes.size {
-    if is_middle(tree, top, picked, width, middle) { leads_to_hit(tree, middle, hits) }
-  }
 
   prove every at, stop in layout.stops {
     if is_middle(tree, top, picked, width, stop.node) { fits_at(layout, at, word_count, width) }
@@ -231,7 +184,5 @@ proof fn middle_fits(layout: Layout, at: Int, word_count: Int, nodes: [NodeId], 
 
   claim fits_at(layout, at, word_count, width)
 
-  unfold fits_at(layout, at, word_count, width)
-  prove leads_to_hit(tree, choice.node, choice.hits)
   prove stops[at].node == choice.node or is_link(tree, stops, at, parents[at])
 }

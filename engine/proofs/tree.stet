@@ -87,8 +87,6 @@ proof fn path_has_id(tree: Tree, originals: [Node], path: [Size]) {
     } by {
       path_leads_to_original(tree, originals, parent)
     }
-  } else {
-    prove tree.path_of(0) == path
   }
 }
 
@@ -111,6 +109,7 @@ proof fn paths_fork(tree: Tree, a: Int, b: Int) {
 
   (above_a, above_b) = (tree.nodes[a].parent, tree.nodes[b].parent)
   if above_a == above_b {
+    // Siblings' paths fork at their last step.
     prove forks_left_at(tree.path_of(a), tree.path_of(b), tree.path_of(above_a).size)
   } else if above_b > a {
     paths_fork(tree, a, above_b)
