@@ -13,6 +13,8 @@
 5. An answer's pruned tree shows all its own matches and the nodes that connect them, and nothing else.
 6. Siblings in a pruned tree are in their original order.
 7. An answer whose words sit closer together never comes after one whose words are farther apart.
+8. A `limit` gives the start of the full list, and changes nothing about the answers that it keeps.
+9. What an answer says of a node, such as its path, label and match positions, is true of the tree that I supplied.
 
 ## Other rules
 - A word that's repeated in a query counts once, and so does a kind.

@@ -55,18 +55,34 @@ A search only visits the paths that lead to its words, and takes time in proport
 On a catalog of a million nodes and five million tokens (bench/main.stet), indexing took 0.7 s. A search for two words took from 0.1 ms, if they were rare, to 0.6 s for 95,000 answers. One for the thousand commonest words took 12 s, so limit the length of queries that come from strangers.
 
 ## What's proved
-These are proved for every index and query, when the search returns:
-- Every answer is of a permitted kind, and shows a match of every word.
-- With no `limit`, and at least one word, the answers are exactly the nodes of a permitted kind that still hold every word once their answering descendants are set aside.
-- Each word that a pruned tree shows at a node is a query word that the node has, inside the answer's branch. With no `limit`, it shows just the ones that aren't set aside, and all of those.
-- In a pruned tree, siblings are in their original order, and every node is a match or leads to one.
-- No node is returned twice, and the answers are sorted by the `spread` and `span` that they report.
+These are proved for every tree, query and `limit`. The claims are in treesearch.stet, and terms.stet defines most of their words.
 
-Those are about the index's numbered copy of your tree. These are only tested:
-- that the copy has your tree's shape, kinds, labels and tokens, and that `path_to` leads back to the right node
-- that `spread` and `span` are measured as described above
-- that a pruned tree keeps each connecting node under its own parent, with the right label, `sibling_index` and match positions
-- that a `limit` gives the start of the full list
-- that a search ends, and doesn't panic
+**The index**
+- It has just your tree's nodes, numbered in document order, each with its own kind, label and tokens.
+- `path_to` gives the path to that same node in your tree.
 
-The tests compare the package with a slow, plain model, on random trees and on every tree of four nodes, two kinds and two words. They also try trees that are 100,000 levels deep. `path_to` checks at run time that its id is in range, and panics if it isn't.
+**Which nodes answer**
+- Every answer is of a permitted kind, and still holds every word once its answering descendants are set aside, including those that a `limit` drops.
+- Every such node is returned, once, unless the `limit` has been reached. A query with no words finds nothing.
+
+**Pruned trees**
+- A pruned tree shows all of its answer's matches that aren't set aside, and no others. Each is at its own node and position, in order, and is there once.
+- Each node sits under its own parent, and has its own kind, label and `sibling_index`.
+- Siblings are in their original order, and every node is a match or leads to one.
+
+**Ranking**
+- `spread` is the least possible: some set of the answer's matches has every word and is no more than that many edges across, and no such set is narrower.
+- `span` is the least possible: some run of that many tokens has one of the answer's matches for every word, and no shorter run does.
+- Answers are sorted by `spread`, then by `span`, and then in document order.
+- A `limit` is never exceeded, and keeps the best: each node that it drops ranks after every answer that it keeps.
+
+**Ending**
+- All three calls end, and a search doesn't panic.
+
+### Where the proofs stop
+- They leave out running out of memory or stack. That a deep tree doesn't use up the stack is only tested, on trees that are 100,000 levels deep.
+- That `Index(root)` doesn't panic is only tested. It checks at run time that its count of tokens fits.
+- `path_to` checks at run time that its id is in range, and panics if it isn't. It can't tell if an id came from another index.
+- Speed is only measured, by hand.
+
+The tests also compare whole results with a slow, plain model that shares no code or definitions with the package or its claims. They do that at every `limit`, on random trees, on odd tokens such as the empty one, and on every tree of four nodes, two kinds and two words.
