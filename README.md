@@ -86,3 +86,5 @@ These are proved for every tree, query and `limit`. The claims are in treesearch
 - Speed is only measured, by hand.
 
 The tests also compare whole results with a slow, plain model that shares no code or definitions with the package or its claims. They do that at every `limit`, on random trees, on odd tokens such as the empty one, and on every tree of four nodes, two kinds and two words.
+
+slow/importer.sh runs and proves the example above in a program of its own. Run it after you change a proof, since an importer's `stet prove` proves some of the engine's claims again. That takes about a minute the first time.

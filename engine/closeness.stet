@@ -4,7 +4,7 @@ part proofs/routes, proofs/spread, proofs/span
 import ./choosing { Choice }
 import ./distance {
   Center, are_around, are_close, close_nodes_have_middle, edge_center, edges_between, is_middle,
-  node_center, nodes_around_are_close, same_both_ways, width_to,
+  node_center, nodes_around_are_close, width_to,
 }
 import ./paths { Stop, are_stops_of, are_under, leads_to_hit, walk_back }
 import ./postings { Hit }

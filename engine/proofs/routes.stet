@@ -92,6 +92,9 @@ proof fn word_has_holders(tree: Tree, choice: Choice, stops: [Stop], word: Int, 
   require are_under(tree, choice.node, choice.hits) and has_word(choice.hits, word)
   require are_stops_of(tree, choice.node, choice.hits, stops)
     and are_holders_of(stops, word, holders)
+
+  // Every real list meets this, but a program that imports the package needs it stated.
+  require stops.size <= 1 << 48
   claim holders.size > 0 and hold_just_the_hits(choice.hits, stops, word, holders)
 
   prove every hit in choice.hits {
