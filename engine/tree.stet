@@ -35,6 +35,8 @@ pub data FlatNode {
 pub type Tree { pub readonly nodes: List<FlatNode> }
   // The root's branch is the whole document.
   claim @nodes.size > 0 and @nodes[0].end == @nodes.size
+  // It has no siblings, and no path has a step for it, so nothing else settles this.
+  claim @nodes[0].sibling_index == 0
   claim every id, node in @nodes { id < node.end <= @nodes.size }
   // A node's parent is the last node before it whose branch it's in, and branches nest.
   claim every id, node in @nodes {
@@ -179,7 +181,7 @@ pub fn flatten(root: Node) -> (Tree, List<[Text]>) {
 
     // Each node is a copy of its original, and has the children that have been visited.
     invariant are_copies(nodes, originals) and identical(originals[0], root)
-    invariant are_siblings_in_order(nodes)
+    invariant are_siblings_in_order(nodes) and nodes[0].sibling_index == 0
     invariant every held in open {
       identical(held.children, originals[held.id].children)
         and has_children(nodes, held.id, held.next_child)
