@@ -77,11 +77,11 @@ These are proved for every tree, query and `limit`. The claims are in treesearch
 - A `limit` is never exceeded, and keeps the best: each node that it drops ranks after every answer that it keeps.
 
 **Ending**
-- All three calls end, and a search doesn't panic.
+- All three calls end.
+- A search doesn't panic, and nor does `path_to` for any id that the index has. `Index(root)` only panics if the document has more than 2^56 tokens.
 
 ### Where the proofs stop
 - They leave out running out of memory or stack. That a deep tree doesn't use up the stack is only tested, on trees that are 100,000 levels deep.
-- That `Index(root)` doesn't panic is only tested. It checks at run time that its count of tokens fits.
 - `path_to` checks at run time that its id is in range, and panics if it isn't. It can't tell if an id came from another index.
 - Speed is only measured, by hand.
 

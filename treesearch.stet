@@ -11,7 +11,7 @@ import ./engine/distance { are_close }
 import ./engine/postings { Postings, are_distinct }
 import ./engine/pruning { is_cut_from }
 import ./engine/ranking { best_answers, has_answer_at }
-import ./engine/tree { Tree, flatten, most_tokens }
+import ./engine/tree { Tree, flatten, most_tokens, too_many_tokens }
 
 pub type Node = tree.Node
 pub type NodeId = tree.NodeId
@@ -69,6 +69,7 @@ pub fn Index.new(root: Node) -> Index {
   }
 
   claim terminates
+  claim never panics except [too_many_tokens]
 
   (flat_tree, tokens) = flatten(root)
   Index { tree: flat_tree, postings: Postings(tokens) }
@@ -173,9 +174,12 @@ fn Index.query(self, words: [Str], kinds: [Str]) -> Query {
 // Returns which child to take at each level to get from the root to a node, counting from 0. The id
 // has to come from this index.
 pub fn Index.path_to(self, id: NodeId) -> List<Size> {
+  require id < @tree.nodes.size
+
   // By the claims of `Index.new`, that path leads to the same node in the caller's tree.
   claim result == @tree.path_of(id)
   claim terminates
+  claim never panics
 
   @tree.path_to(id)
 }

@@ -214,7 +214,7 @@ pub fn flatten(root: Node) -> (Tree, List<[Text]>) {
       )
     )
     tokens.push(child.tokens)
-    token_count += child.tokens.size
+    token_count = Size.of(token_count + child.tokens.size) else too_many_tokens()
     spec originals = originals + [child]
   }
 
@@ -222,6 +222,8 @@ pub fn flatten(root: Node) -> (Tree, List<[Text]>) {
   proof paths_lead_to_originals(tree, originals)
   (tree, tokens)
 }
+
+pub fn too_many_tokens() -> never { panic("a document has at most 2^56 tokens") }
 
 // Its `end` is set once its descendants have been numbered.
 fn flat_node(node: Node, parent: NodeId, sibling_index: Size, tokens_before: Size) -> FlatNode {
