@@ -136,9 +136,9 @@ pub fn Index.search(self, words: [Str], kinds: [Str], limit: Size? = none) -> Li
     if search.qualifies(id) and not has_answer_at(result, id) { search.ranks_after(id, result) }
   }
 
-  // Its only recursion halves the list of words, so that's never more than 50 levels deep.
+  // That includes running out of stack, however deep the document is.
+  claim never panics
   claim terminates
-  claim never panics except ["deep recursion"]
 
   if words.is_empty() { return [] }
 
@@ -161,7 +161,7 @@ pub fn Index.search(self, words: [Str], kinds: [Str], limit: Size? = none) -> Li
 
 fn Index.query(self, words: [Str], kinds: [Str]) -> Query {
   proved require are_distinct(words)
-  claim result.word_count == words.size and @postings.are_hits_of(result.hits, words, 0, words.size)
+  claim result.word_count == words.size and @postings.are_hits_of(result.hits, words)
   claim every kind: Text { result.kinds.has(kind) == kinds.has(kind) }
 
   Query {

@@ -96,9 +96,36 @@ fn Postings.add(edit self, token: Str, place: Place) {
 // Returns every occurrence of the words, in document order.
 pub fn Postings.hits(self, words: [Str]) -> List<Hit> {
   proved require are_distinct(words)
-  claim @are_hits_of(result, words, 0, words.size)
+  claim @are_hits_of(result, words)
 
-  @hits_between(words, 0, words.size)
+  var hits = List<Hit>()
+  for word, token in words {
+    invariant are_apart(hits) and @lists_places_of(hits, words, word)
+
+    hits.append(@hits_of(token, word))
+  }
+
+  hits.sort_with((a, b) => a.is_before(b))
+  hits
+}
+
+// Returns a token's occurrences, as hits of the query's word with that index.
+fn Postings.hits_of(self, token: Str, word: Size) -> List<Hit> {
+  claim are_in_order(result)
+  claim every hit in result {
+    hit.word == word and @has_token_at(hit.node, hit.position, token)
+  }
+
+  claim every node: NodeId {
+    every position: Size {
+      if @has_token_at(node, position, token) {
+        any hit in result { hit.node == node and hit.position == position }
+      }
+    }
+  }
+
+  places = @places.get(token) else return []
+  places.map(place => Hit { node: place.node, position: place.position, word })
 }
 
 pub spec fn are_distinct(words: [Str]) -> Bool {
@@ -107,14 +134,25 @@ pub spec fn are_distinct(words: [Str]) -> Bool {
   }
 }
 
-// Whether the hits are in order, and say just which places have each of words[first..end].
-pub spec fn Postings.are_hits_of(self, hits: [Hit], words: [Str], first: Int, end: Int) -> Bool {
-  0 <= first <= end <= words.size
-    and are_in_order(hits)
+// Whether no two of the hits are at the same place.
+spec fn are_apart(hits: [Hit]) -> Bool {
+  every j in 0..hits.size {
+    every i in 0..j { hits[i].place() != hits[j].place() }
+  }
+}
+
+// Whether the hits are in order, and say just which places have each of the words.
+pub spec fn Postings.are_hits_of(self, hits: [Hit], words: [Str]) -> Bool {
+  are_in_order(hits) and @lists_places_of(hits, words, words.size)
+}
+
+// Whether the hits say just which places have each of words[..end].
+pub spec fn Postings.lists_places_of(self, hits: [Hit], words: [Str], end: Int) -> Bool {
+  0 <= end <= words.size
     and (every hit in hits {
-      first <= hit.word < end and @has_token_at(hit.node, hit.position, words[hit.word])
+      hit.word < end and @has_token_at(hit.node, hit.position, words[hit.word])
     })
-    and every word in first..end {
+    and every word in 0..end {
       every node: NodeId {
         every position: Size {
           if @has_token_at(node, position, words[word]) {
@@ -125,53 +163,6 @@ pub spec fn Postings.are_hits_of(self, hits: [Hit], words: [Str], first: Int, en
         }
       }
     }
-}
-
-// Returns the hits of words[first..end]. Halving the range keeps a long query from copying its
-// first word's hits once for each other word.
-fn Postings.hits_between(self, words: [Str], first: Size, end: Size) -> List<Hit> {
-  require first <= end <= words.size
-  proved require are_distinct(words)
-  claim @are_hits_of(result, words, first, end)
-  decreases end - first
-
-  if first == end { return [] }
-  if first + 1 == end {
-    places = @places.get(words[first]) else return []
-    return places.map(place => Hit { node: place.node, position: place.position, word: first })
-  }
-
-  middle = (first + end) / 2
-  merge(@hits_between(words, first, middle), @hits_between(words, middle, end))
-}
-
-fn merge(left: [Hit], right: [Hit]) -> List<Hit> {
-  proved require are_in_order(left) and are_in_order(right)
-  proved require every a in left {
-    every b in right { a.place() != b.place() }
-  }
-
-  claim are_in_order(result) and is_permutation(result, left + right)
-
-  var merged = List<Hit>(), l = 0, r = 0
-  merged.reserve(left.size + right.size)
-  while l < left.size or r < right.size {
-    invariant are_in_order(merged) and is_permutation(merged, left[..l] + right[..r])
-    invariant every hit in merged {
-      (l == left.size or hit.place() < left[l].place())
-        and (r == right.size or hit.place() < right[r].place())
-    }
-
-    if l == left.size or (r < right.size and right[r].is_before(left[l])) {
-      merged.push(right[r])
-      r += 1
-    } else {
-      merged.push(left[l])
-      l += 1
-    }
-  }
-
-  merged
 }
 
 fn Hit.is_before(self, other: Hit) -> Bool {

@@ -6,7 +6,7 @@ part of treesearch
 spec fn is_query_for(search: Search, distinct: [Str], query: Query) -> Bool {
   has_same_words(search, distinct)
     and query.word_count == distinct.size
-    and search.index.postings.are_hits_of(query.hits, distinct, 0, distinct.size)
+    and search.index.postings.are_hits_of(query.hits, distinct)
     and every kind: Text { query.kinds.has(kind) == search.kinds.has(kind) }
 }
 
