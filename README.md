@@ -83,7 +83,7 @@ These are proved for every tree, query and `limit`. The claims are in treesearch
 ### Where the proofs stop
 - They leave out running out of memory or stack. That a deep tree doesn't use up the stack is only tested, on trees that are 100,000 levels deep.
 - `path_to` checks at run time that its id is in range, and panics if it isn't. It can't tell if an id came from another index.
-- Speed is only measured, by hand.
+- Speed isn't proved. It's measured by hand, and tests on very deep and very wide trees run out of time if the work grows with the square of the tree's size.
 
 The tests also compare whole results with a slow, plain model that shares no code or definitions with the package or its claims. They do that at every `limit`, on random trees, on odd tokens such as the empty one, and on every tree of four nodes, two kinds and two words.
 
