@@ -44,13 +44,13 @@ demo/main.stet is a longer example, which prints whole pruned trees. Build it wi
 
 A node answers if it's of one of the `kinds`, and its branch has every word once the branches of its answering descendants are set aside. Words match tokens exactly, so split, lower-case or stem the document and the query in the same way.
 
-An `Answer` has three fields. Answers are ordered by `spread`, then by `span`, and then as they are in the document.
+An `Answer` has three fields. Answers are ordered by `spread`, then by `span`, and then as they are in the document. Those two are measured separately, and may come from different matches.
 - `branch` is the pruned tree. Each `Branch` has its node's `id`, `kind`, `label` and `sibling_index` among its original siblings, its own `matches` (each a `word` and its `position` among the node's tokens), and the `children` that are kept.
 - `spread` takes the closest set of matches that has every word, and counts the edges between its two farthest. It's 0 if one node has every word, 1 for a parent and its child, and 2 for siblings.
 - `span` is the length of the shortest run of the document's tokens that has a match of every word.
 
 ## Speed
-A search only visits the paths that lead to its words, and takes time in proportion to the nodes on them, times the number of words. There's no limit on a tree's depth or a query's length.
+A search only visits the paths that lead to its words, and takes time in proportion to the nodes on them, times the number of words. It also holds and sorts every occurrence of those words. A `limit` only saves pruning the answers that it drops. There's no limit on a tree's depth or a query's length.
 
 On a catalog of a million nodes and five million tokens (bench/main.stet), indexing took 0.7 s. A search for two words took from 0.1 ms, if they were rare, to 0.6 s for 95,000 answers. One for the thousand commonest words took 12 s, so limit the length of queries that come from strangers.
 
@@ -79,11 +79,12 @@ These are proved for every tree, query and `limit`. The claims are in treesearch
 **Ending**
 - All three calls end.
 - A search doesn't panic, and nor does `path_to` for any id that the index has. `Index(root)` only panics if the document has more than 2^56 tokens.
+- None of them runs out of stack because a tree is deep.
 
 ### Where the proofs stop
-- They leave out running out of memory or stack. That a deep tree doesn't use up the stack is only tested, on trees that are 100,000 levels deep.
-- `path_to` checks at run time that its id is in range, and panics if it isn't. It can't tell if an id came from another index.
-- Speed isn't proved. It's measured by hand, and tests on very deep and very wide trees run out of time if the work grows with the square of the tree's size.
+- They leave out running out of memory. An answer can be as deep as your tree, so your own recursion over it can still run out of stack.
+- `path_to` checks at run time that its id is in range, and panics if it isn't. It can't tell if an id came from another index, and then gives the path to some other node.
+- Speed isn't proved. It's measured by hand, and tests on very deep and very wide trees have to finish within a time limit.
 
 The tests also compare whole results with a slow, plain model that shares no code or definitions with the package or its claims. They do that at every `limit`, on random trees, on odd tokens such as the empty one, and on every tree of four nodes, two kinds and two words.
 
