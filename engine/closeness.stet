@@ -149,15 +149,12 @@ fn distances_to(holders: [Size], parents: [Size]) -> List<Int> {
   }
 
   for done, at in holders {
-    invariant are_reached(holders, parents, distances)
     invariant every holder in holders[..done] { distances[holder] == 0 }
 
     distances[at] = 0
   }
 
   for at, parent in parents {
-    invariant are_reached(holders, parents, distances)
-
     // A stop is no more than one edge farther than any of its children.
     invariant every child in 0..at { distances[parents[child]] <= distances[child] + 1 }
 

@@ -35,6 +35,8 @@ proof fn ranks_by_word(search: Search, distinct: [Str], choices: [Choice], answe
   }
 }
 
+// Why a limit keeps the best: a choice that the engine ranks after the answers does so in the
+// query's terms too.
 proof fn dropped_by_word(search: Search, distinct: [Str], choices: [Choice], answers: [Answer]) {
   tree = search.index.tree
 

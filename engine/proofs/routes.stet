@@ -100,10 +100,6 @@ proof fn word_has_holders(tree: Tree, choice: Choice, stops: [Stop], word: Int, 
   prove every hit in choice.hits {
     tree.is_within(hit.node, hit.node) and leads_to_hit(tree, hit.node, choice.hits)
   }
-
-  prove every at in 0..stops.size {
-    if has_word(stops[at].hits, word) { holders.has(at) }
-  }
 }
 
 spec fn hold_just_the_hits(hits: [Hit], stops: [Stop], word: Int, holders: [Size]) -> Bool {

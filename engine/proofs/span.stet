@@ -42,6 +42,4 @@ proof fn runs_that_end_at(tree: Tree, hits: [Hit], counts: [Int], first: Int, la
       }
     }
   }
-
-  prove every at in first + 1..last + 1 { hits[at].word != hits[first].word }
 }

@@ -123,6 +123,8 @@ proof fn widths_fit(layout: Layout, at: Int, word_count: Int, of_node: Int, of_e
   claim can_fit(layout, word_count, of_node) and can_fit(layout, word_count, of_edge)
 
   (node, parent) = (layout.stops[at].node, layout.stops[layout.parents[at]].node)
+
+  // The argument is the same for both kinds of center.
   hits_around_fit(layout, node_center(node), word_count, of_node)
   hits_around_fit(layout, edge_center(node, parent), word_count, of_edge)
 }
@@ -136,9 +138,6 @@ proof fn hits_around_fit(layout: Layout, center: Center, word_count: Int, width:
   claim can_fit(layout, word_count, width)
 
   nodes = hits.map(hit => hit.node).filter(node => width_to(tree, center, node) <= width)
-  prove every hit in hits {
-    if width_to(tree, center, hit.node) <= width { nodes.has(hit.node) }
-  }
 
   nodes_around_are_close(tree, nodes, center, width)
 }
