@@ -2,20 +2,34 @@
 // the index and the query alone, and use none of the code that finds or measures them.
 part of treesearch
 
-pub spec data Search { index: Index, words: [Str], kinds: [Str] }
+pub spec data Search { index: Index, words: [Str], kinds: [Str], options: Options = Options {} }
+
+// Whether the node `id` has this query word at this position, and the options let it count.
+pub spec fn Search.counts_at(self, id: Int, position: Int, word: Str) -> Bool {
+  @words.has(word)
+    and @index.postings.has_token_at(id, position, word)
+    and scope.counts(@index.tree, @options, id, word)
+}
 
 // Whether a node is of a permitted kind, and holds every word once its answering descendants are
 // set aside. A limit plays no part in that.
 pub spec fn Search.qualifies(self, top: Int) -> Bool {
-  decreases (max(@index.tree.nodes.size - top, 0), 1)
+  decreases (max(@index.tree.nodes.size - top, 0), 2)
 
   nodes = @index.tree.nodes
   0 <= top < nodes.size
     and @kinds.has(nodes[top].kind)
     and @words.size > 0
-    and every word in @words {
-      any id in 0..nodes.size { @index.postings.has_token(id, word) and @is_left_to(top, id) }
-    }
+    and every word in @words { @holds(top, word) }
+}
+
+// Whether `top` has a match of the word, once its answering descendants are set aside.
+pub spec fn Search.holds(self, top: Int, word: Str) -> Bool {
+  decreases (max(@index.tree.nodes.size - top, 0), 1)
+
+  any id: NodeId {
+    any position: Size { @counts_at(id, position, word) and @is_left_to(top, id) }
+  }
 }
 
 // Whether the node `id` is in the branch of `top`, and not in that of an answer below `top`.
@@ -29,7 +43,7 @@ pub spec fn Search.is_left_to(self, top: Int, id: Int) -> Bool {
 
 // Whether the node `id` has this query word at this position, and it counts for `top`.
 pub spec fn Search.is_match(self, top: Int, id: Int, position: Int, word: Str) -> Bool {
-  @words.has(word) and @index.postings.has_token_at(id, position, word) and @is_left_to(top, id)
+  @counts_at(id, position, word) and @is_left_to(top, id)
 }
 
 // Whether each of the answers ranks before the node `top`, by its true spread and span.

@@ -8,9 +8,10 @@ part terms, proofs/search, proofs/ranks
 import ./engine/choosing { Choice, Query, choose }
 import ./engine/closeness
 import ./engine/distance { are_close }
-import ./engine/postings { Postings, are_distinct }
+import ./engine/postings { Hit, Postings, are_distinct, are_in_order }
 import ./engine/pruning { is_cut_from }
 import ./engine/ranking { best_answers, has_answer_at }
+import ./engine/scope { hits_that_count }
 import ./engine/tree { Tree, flatten, most_tokens, too_many_tokens }
 
 pub type Node = tree.Node
@@ -18,6 +19,8 @@ pub type NodeId = tree.NodeId
 pub type Branch = pruning.Branch
 pub type Match = pruning.Match
 pub type Answer = ranking.Answer
+pub type Options = scope.Options
+pub type Confinement = scope.Confinement
 
 // A document that's ready to be searched. It keeps its own copy of what it needs.
 pub type Index { tree: Tree, postings: Postings }
@@ -140,10 +143,54 @@ pub fn Index.search(self, words: [Str], kinds: [Str], limit: Size? = none) -> Li
   claim never panics
   claim terminates
 
+  @search_with(words, kinds, Options {}, limit)
+}
+
+// Searches as `search` does, with options that say where the words count.
+pub fn Index.search_with(
+  self,
+  words: [Str],
+  kinds: [Str],
+  options: Options,
+  limit: Size? = none,
+) -> List<Answer> {
+  spec search = Search { index: self, words, kinds, options }
+
+  // Each node of a pruned tree is one of the document's, and sits under its own parent.
+  claim every answer in result { is_cut_from(@tree, answer.branch) }
+
+  // Only the nodes that qualify are returned, and one is only left out if the limit is reached.
+  claim every answer in result { search.qualifies(answer.branch.id) }
+  claim every id in 0..@tree.nodes.size {
+    if search.qualifies(id) and not has_answer_at(result, id) { limit == result.size }
+  }
+
+  // Each shows just the matches that are left to it, even if the limit drops its descendants.
+  claim every answer in result { search.shows_own_matches(answer.branch) }
+
+  // Each reports how close its own matches really are.
+  claim every answer in result { search.is_rank(answer.rank()) }
+
+  // No node answers twice, and the closest come first.
+  claim every j in 0..result.size {
+    every i in 0..j {
+      result[i].branch.id != result[j].branch.id and result[i].rank() < result[j].rank()
+    }
+  }
+
+  // A limit keeps the best.
+  claim if limit is some(most) { result.size <= most }
+  claim every id in 0..@tree.nodes.size {
+    if search.qualifies(id) and not has_answer_at(result, id) { search.ranks_after(id, result) }
+  }
+
+  claim never panics
+  claim terminates
+
   if words.is_empty() { return [] }
 
   distinct_words = Set.of(words).keys()
-  query = @query(distinct_words, kinds)
+  query = @query(distinct_words, kinds, options)
   choices = choose(@tree, query)
   proof choices_qualify(search, distinct_words, query, choices)
   prove every choice in choices { ranking.is_complete(@tree, choice, distinct_words.size) } by {
@@ -159,13 +206,13 @@ pub fn Index.search(self, words: [Str], kinds: [Str], limit: Size? = none) -> Li
   answers
 }
 
-fn Index.query(self, words: [Str], kinds: [Str]) -> Query {
+fn Index.query(self, words: [Str], kinds: [Str], options: Options) -> Query {
   proved require are_distinct(words)
-  claim result.word_count == words.size and @postings.are_hits_of(result.hits, words)
+  claim result.word_count == words.size and are_counted_hits(self, words, options, result.hits)
   claim every kind: Text { result.kinds.has(kind) == kinds.has(kind) }
 
   Query {
-    hits: @postings.hits(words),
+    hits: hits_that_count(@tree, @postings.hits(words), words, options),
     word_count: words.size,
     kinds: Set.of(kinds.map(kind => "{kind}")),
   }

@@ -6,8 +6,18 @@ part of treesearch
 spec fn is_query_for(search: Search, distinct: [Str], query: Query) -> Bool {
   has_same_words(search, distinct)
     and query.word_count == distinct.size
-    and search.index.postings.are_hits_of(query.hits, distinct)
+    and are_counted_hits(search.index, distinct, search.options, query.hits)
     and every kind: Text { query.kinds.has(kind) == search.kinds.has(kind) }
+}
+
+// Whether the hits are in order, and are just the occurrences of the words that count.
+spec fn are_counted_hits(index: Index, words: [Str], options: Options, hits: [Hit]) -> Bool {
+  are_in_order(hits) and every hit: Hit {
+    hits.has(hit)
+      == (hit.word < words.size
+        and index.postings.has_token_at(hit.node, hit.position, words[hit.word])
+        and scope.counts(index.tree, options, hit.node, words[hit.word]))
+  }
 }
 
 spec fn has_same_words(search: Search, distinct: [Str]) -> Bool {

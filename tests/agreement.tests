@@ -1,14 +1,14 @@
 // Compares the package with the model, on many small documents.
 import random
-import treesearch { Branch, Index, Node }
+import treesearch { Branch, Confinement, Index, Node, Options }
 import ./model
 
-fn expect_agreement(root: Node, words: [Str], kinds: [Str]) {
+fn expect_agreement(root: Node, words: [Str], kinds: [Str], options: Options = Options {}) {
   index = Index(root)
-  nodes = model.locate(root)
+  nodes = model.blanked(model.locate(root), options)
   expected = model.answers(nodes, words, kinds)
     .sorted_by(answer => (model.spread(answer, words), model.span(nodes, answer, words)))
-  found = index.search(words, kinds)
+  found = index.search_with(words, kinds, options)
   expect found.map(answer => index.path_to(answer.branch.id)) == expected.map(answer => answer.path)
   for at, answer in expected {
     expect rows_of(found[at].branch, answer.path) == model.pruned(nodes, answer, words)
@@ -17,7 +17,14 @@ fn expect_agreement(root: Node, words: [Str], kinds: [Str]) {
   }
 
   for limit in 0..=expected.size + 1 {
-    expect index.search(words, kinds, limit) == found.first_items(limit)
+    expect index.search_with(words, kinds, options, limit) == found.first_items(limit)
+  }
+
+  if options == Options {} {
+    expect index.search(words, kinds) == found
+    for limit in 0..=found.size + 1 {
+      expect index.search(words, kinds, limit) == found.first_items(limit)
+    }
   }
 }
 
@@ -103,6 +110,25 @@ test "random trees and queries" (seed: u32) {
     words = picks(edit rng, vocabulary, word_count)
     kinds = picks(edit rng, all_kinds, 1 + rng.below(3))
     expect_agreement(root, words, kinds)
+  }
+}
+
+fn random_options(edit rng: random.Rng) -> Options {
+  kinds = all_kinds + ["absent"]
+  Options {
+    skipped: picks(edit rng, kinds, rng.below(2) * rng.below(3)),
+    confined: picks(edit rng, vocabulary, rng.below(2) * rng.below(6))
+      .map(word => Confinement { word, kinds: picks(edit rng, kinds, rng.below(3)) }),
+  }
+}
+
+test "random trees, queries and options" (seed: u32) {
+  var rng = random.new(seed)
+  root = random_tree(edit rng)
+  for word_count in 0..=5 {
+    words = picks(edit rng, vocabulary, word_count)
+    kinds = picks(edit rng, all_kinds, 1 + rng.below(3))
+    expect_agreement(root, words, kinds, random_options(edit rng))
   }
 }
 

@@ -1,19 +1,39 @@
 // A slow, plain search that's written from the spec's words. It works on whole paths, and calls
 // nothing of the package's.
-import treesearch { Node }
+import treesearch { Node, Options }
 
-pub data Located { path: List<Size>, kind: Text, label: Text, tokens: List<Text> }
+// A token is none if it doesn't count.
+pub data Located { path: List<Size>, kind: Text, label: Text, tokens: List<Text?> }
 
 // Lists a branch's nodes in document order.
 pub fn locate(node: Node, path: [Size] = []) -> List<Located> {
-  var all: List<Located> = [
-    Located { path: copy path, kind: node.kind, label: node.label, tokens: node.tokens },
-  ]
+  tokens: List<Text?> = node.tokens.map(token => some(token))
+  var all: List<Located> = [Located { path: copy path, kind: node.kind, label: node.label, tokens }]
   for index, child in node.children { all.append(locate(child, path + [index])) }
   all
 }
 
 fn is_within(path: [Size], ancestor: [Size]) -> Bool { path.first_items(ancestor.size) == ancestor }
+
+// Blanks the tokens that don't count, so that they take up room but match nothing.
+pub fn blanked(nodes: [Located], options: Options) -> List<Located> {
+  nodes.map(node => {
+    around = nodes.filter(other => is_within(node.path, other.path)).map(other => other.kind)
+    tokens: List<Text?> = node.tokens.map(
+      token => if token is some(word) and counts(word, around, options) { token } else { none }
+    )
+    Located { ..node, tokens }
+  })
+}
+
+// `around` has the kinds of a node and of its ancestors.
+fn counts(word: Str, around: [Text], options: Options) -> Bool {
+  if around.any(kind => options.skipped.has(kind)) { return false }
+  rules = options.confined.filter(rule => rule.word == word)
+  rules.is_empty() or rules.flat_map(rule => rule.kinds).any(kind => around.has(kind))
+}
+
+fn Located.has(self, word: Str) -> Bool { @tokens.any(token => token == word) }
 
 // `matching` has the nodes with a query word that are left once the answering descendants are set
 // aside.
@@ -31,8 +51,8 @@ pub fn answers(nodes: [Located], words: [Str], kinds: [Str]) -> List<Expected> {
         and not below.any(answer => is_within(node.path, answer.path))
     )
 
-    if kinds.has(candidate.kind) and words.all(word => left.any(node => node.tokens.has(word))) {
-      matching = left.filter(node => words.any(word => node.tokens.has(word)))
+    if kinds.has(candidate.kind) and words.all(word => left.any(node => node.has(word))) {
+      matching = left.filter(node => words.any(word => node.has(word)))
       found.insert(0, Expected { path: candidate.path, matching })
     }
   }
@@ -52,7 +72,7 @@ pub fn pruned(nodes: [Located], answer: Expected, words: [Str]) -> List<Row> {
 
     var matches = List<(Text, Int)>()
     for position, token in node.tokens {
-      if words.has(token) { matches.push((token, position)) }
+      if token is some(word) and words.has(word) { matches.push((word, position)) }
     }
 
     rows.push(Row { path: node.path, kind: node.kind, label: node.label, matches })
@@ -71,7 +91,7 @@ fn edges_between(a: [Size], b: [Size]) -> Int {
 fn fit_within(edges: Int, words: [Str], nodes: [Located]) -> Bool {
   word = words.first() else return true
   nodes.any(
-    picked => picked.tokens.has(word)
+    picked => picked.has(word)
       and fit_within(
         edges,
         words[1..],
