@@ -1,4 +1,4 @@
-// Measures how closely the words of an answer sit together.
+// Measures how closely the words of an answer sit together. It leaves out any word that has no hit.
 part proofs/routes, proofs/spread, proofs/span
 
 import ./choosing { Choice }
@@ -7,7 +7,7 @@ import ./distance {
   node_center, nodes_around_are_close, width_to,
 }
 import ./paths { Stop, are_stops_of, are_under, leads_to_hit, walk_back }
-import ./postings { Hit }
+import ./postings { Hit, has_word }
 import ./tree { NodeId, Tree, most_tokens }
 
 // Takes one hit of each word, and counts the edges between the two that are farthest apart. Returns
@@ -17,9 +17,8 @@ import ./tree { NodeId, Tree, most_tokens }
 // other exactly when they're all within d/2 of one center, which is a node or the middle of an
 // edge. So it tries each center, with each word's nearest hit.
 pub fn spread(tree: Tree, choice: Choice, word_count: Size) -> Size {
-  proved require has_just_the_words(choice.hits, word_count)
-    and are_under(tree, choice.node, choice.hits)
-  claim is_spread(tree, choice.hits, word_count, result)
+  proved require are_of_words(choice.hits, word_count) and are_under(tree, choice.node, choice.hits)
+  claim is_spread(tree, choice.hits, result)
   claim never panics
 
   stops = walk_back(tree, choice.node, choice.hits)
@@ -35,6 +34,8 @@ pub fn spread(tree: Tree, choice: Choice, word_count: Size) -> Size {
     }
 
     invariant every width in around_node { width <= 2 * stops.size }
+
+    if holders.is_empty() { continue }
 
     proof word_has_holders(tree, choice, stops, word, holders)
     distances = distances_to(holders, parents)
@@ -61,17 +62,17 @@ pub fn spread(tree: Tree, choice: Choice, word_count: Size) -> Size {
 }
 
 // Whether some nodes that have every word between them are this close, and none are closer.
-pub spec fn is_spread(tree: Tree, hits: [Hit], word_count: Int, least: Int) -> Bool {
+pub spec fn is_spread(tree: Tree, hits: [Hit], least: Int) -> Bool {
   (any nodes: List<NodeId> {
-    have_every_word(hits, word_count, nodes) and are_close(tree, nodes, least)
+    have_every_word(hits, nodes) and are_close(tree, nodes, least)
   })
     and every nodes: List<NodeId> {
-      if have_every_word(hits, word_count, nodes) { not are_close(tree, nodes, least - 1) }
+      if have_every_word(hits, nodes) { not are_close(tree, nodes, least - 1) }
     }
 }
 
-pub spec fn have_every_word(hits: [Hit], word_count: Int, nodes: [NodeId]) -> Bool {
-  every word in 0..word_count { have_word(hits, word, nodes) }
+pub spec fn have_every_word(hits: [Hit], nodes: [NodeId]) -> Bool {
+  every hit in hits { have_word(hits, hit.word, nodes) }
 }
 
 pub spec fn have_word(hits: [Hit], word: Int, nodes: [NodeId]) -> Bool {
@@ -181,48 +182,42 @@ fn distances_to(holders: [Size], parents: [Size]) -> List<Int> {
 
 // Returns the length of the shortest run of the document's tokens that has a hit of every word.
 pub fn span(tree: Tree, hits: [Hit], word_count: Size) -> Size {
-  proved require has_just_the_words(hits, word_count) and are_in_reading_order(tree, hits)
-  claim is_span(tree, hits, word_count, result)
+  proved require are_of_words(hits, word_count) and are_in_reading_order(tree, hits)
+  claim is_span(tree, hits, result)
   claim never panics
 
   // The run goes from hits[first] to `last`, and `counts` says how often it has each word.
-  var counts = List.filled(word_count, 0), missing = word_count, first = 0
+  var counts = List.filled(word_count, 0), first = 0
   var shortest: Size? = none
   for at, last in hits {
     invariant counts.size == word_count and are_counts(counts, hits, first, at)
-    invariant missing == counts.count(count => count == 0)
-    invariant is_shortest_so_far(tree, hits[..at], word_count, shortest)
-    invariant missing > 0 or shortest is not none
+    invariant is_shortest_so_far(tree, hits[..at], shortest)
 
-    if counts[last.word] == 0 { missing -= 1 }
+    // If this word is new, all the earlier runs lack it.
+    if counts[last.word] == 0 { shortest = none }
     counts[last.word] += 1
     while counts[hits[first].word] > 1 {
       invariant counts.size == word_count
         and first <= at
         and are_counts(counts, hits, first, at + 1)
-      invariant missing == counts.count(count => count == 0)
 
       counts[hits[first].word] -= 1
       first += 1
     }
 
     proof runs_that_end_at(tree, hits, counts, first, at)
-    if missing == 0 {
-      length = token_number(tree, last) - token_number(tree, hits[first]) + 1
-      shortest = min(shortest else length, length)
-    }
+    length = token_number(tree, last) - token_number(tree, hits[first]) + 1
+    shortest = min(shortest else length, length)
   }
 
-  shortest else panic("an answer has every word")
+  shortest else panic("an answer has at least one hit")
 }
 
 fn token_number(tree: Tree, hit: Hit) -> Int { tree.nodes[hit.node].tokens_before + hit.position }
 
-// Whether there's at least one word, each word has a hit, and each hit is of one of them.
-pub spec fn has_just_the_words(hits: [Hit], word_count: Int) -> Bool {
-  hits.size > 0 and (every hit in hits { hit.word < word_count }) and every word in 0..word_count {
-    any hit in hits { hit.word == word }
-  }
+// Whether there's at least one hit, and each is of one of the words.
+pub spec fn are_of_words(hits: [Hit], word_count: Int) -> Bool {
+  hits.size > 0 and every hit in hits { hit.word < word_count }
 }
 
 // Whether the hits' token numbers go up, and stay small enough for a span to fit in a Size.
@@ -239,16 +234,16 @@ pub spec fn are_in_reading_order(tree: Tree, hits: [Hit]) -> Bool {
 }
 
 // Whether some run of this length has every word, and no shorter one does.
-pub spec fn is_span(tree: Tree, hits: [Hit], word_count: Int, shortest: Int) -> Bool {
-  (any start: Int { is_full_run(tree, hits, word_count, start, shortest) }) and every start: Int {
+pub spec fn is_span(tree: Tree, hits: [Hit], shortest: Int) -> Bool {
+  (any start: Int { is_full_run(tree, hits, start, shortest) }) and every start: Int {
     every length: Int {
-      if is_full_run(tree, hits, word_count, start, length) { shortest <= length }
+      if is_full_run(tree, hits, start, length) { shortest <= length }
     }
   }
 }
 
-pub spec fn is_full_run(tree: Tree, hits: [Hit], word_count: Int, start: Int, length: Int) -> Bool {
-  every word in 0..word_count { run_has(tree, hits, word, start, length) }
+pub spec fn is_full_run(tree: Tree, hits: [Hit], start: Int, length: Int) -> Bool {
+  every hit in hits { run_has(tree, hits, hit.word, start, length) }
 }
 
 pub spec fn run_has(tree: Tree, hits: [Hit], word: Int, start: Int, length: Int) -> Bool {

@@ -41,6 +41,10 @@ pub spec fn are_in_order(hits: [Hit]) -> Bool {
 
 pub spec fn Hit.place(self) -> (Int, Int) { (@node, @position) }
 
+pub spec fn has_word(hits: [Hit], word: Int) -> Bool {
+  any hit in hits { hit.word == word }
+}
+
 // `tokens` has each node's tokens, by its id.
 pub fn Postings.new(tokens: [[Text]]) -> Postings {
   claim every node: NodeId {

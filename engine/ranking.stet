@@ -104,15 +104,15 @@ pub spec fn Answer.rank(self) -> (Int, Int, Int) { (@spread, @span, @branch.id) 
 // Whether a choice has all that it needs to be measured and pruned.
 pub spec fn is_complete(tree: Tree, choice: Choice, word_count: Int) -> Bool {
   are_under(tree, choice.node, choice.hits)
-    and closeness.has_just_the_words(choice.hits, word_count)
+    and closeness.are_of_words(choice.hits, word_count)
     and closeness.are_in_reading_order(tree, choice.hits)
 }
 
 pub spec fn is_rank_of(tree: Tree, choice: Choice, word_count: Int, rank: (Int, Int, Int)) -> Bool {
   (spread, span, node) = rank
   node == choice.node
-    and closeness.is_spread(tree, choice.hits, word_count, spread)
-    and closeness.is_span(tree, choice.hits, word_count, span)
+    and closeness.is_spread(tree, choice.hits, spread)
+    and closeness.is_span(tree, choice.hits, span)
 }
 
 pub spec fn ranks_after(tree: Tree, choice: Choice, word_count: Int, answers: [Answer]) -> Bool {

@@ -72,8 +72,7 @@ proof fn same_sets(search: Search, distinct: [Str], choice: Choice) {
   require has_same_words(search, distinct) and are_distinct(distinct)
   require has_own_matches(search, distinct, choice)
   claim every nodes: List<NodeId> {
-    search.have_every_word(choice.node, nodes)
-      == closeness.have_every_word(choice.hits, distinct.size, nodes)
+    search.have_every_word(choice.node, nodes) == closeness.have_every_word(choice.hits, nodes)
   }
 
   prove every nodes: List<NodeId> {
@@ -110,7 +109,7 @@ spec fn has_same_runs(search: Search, distinct: [Str], choice: Choice) -> Bool {
   every start: Int {
     every length: Int {
       search.is_full_run(choice.node, start, length)
-        == closeness.is_full_run(search.index.tree, choice.hits, distinct.size, start, length)
+        == closeness.is_full_run(search.index.tree, choice.hits, start, length)
     }
   }
 }

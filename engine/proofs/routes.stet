@@ -41,10 +41,6 @@ spec fn are_linked_or_waiting(tree: Tree, stops: [Stop], parents: [Size], waitin
     and every child, parent in parents { waiting.has(child) or is_link(tree, stops, child, parent) }
 }
 
-spec fn has_word(hits: [Hit], word: Int) -> Bool {
-  any hit in hits { hit.word == word }
-}
-
 spec fn are_holders_of(stops: [Stop], word: Int, holders: [Size]) -> Bool {
   every at: Size {
     holders.has(at) == (at < stops.size and has_word(stops[at].hits, word))

@@ -9,12 +9,10 @@ spec fn are_counts(counts: [Int], hits: [Hit], first: Int, end: Int) -> Bool {
     and every at in 0..end { hits[at].word < counts.size and counts[hits[at].word] > 0 }
 }
 
-spec fn is_shortest_so_far(tree: Tree, hits: [Hit], word_count: Int, shortest: Size?) -> Bool {
+spec fn is_shortest_so_far(tree: Tree, hits: [Hit], shortest: Size?) -> Bool {
   match shortest {
-    some(length) => is_span(tree, hits, word_count, length)
-    none => every start: Int {
-      every length: Int { not is_full_run(tree, hits, word_count, start, length) }
-    }
+    some(length) => hits.size > 0 and is_span(tree, hits, length)
+    none => hits.size == 0
   }
 }
 
@@ -25,20 +23,20 @@ proof fn runs_that_end_at(tree: Tree, hits: [Hit], counts: [Int], first: Int, la
 
   low = tree.number_of(hits[first].node, hits[first].position)
   width = tree.number_of(hits[last].node, hits[last].position) - low + 1
-  is_full = every count in counts { count != 0 }
-  claim if is_full { is_full_run(tree, hits[..last + 1], counts.size, low, width) }
+  is_new = not has_word(hits[..last], hits[last].word)
+  claim is_full_run(tree, hits[..last + 1], low, width)
   claim every start: Int {
     every length: Int {
-      if is_full_run(tree, hits[..last + 1], counts.size, start, length) {
-        is_full_run(tree, hits[..last], counts.size, start, length) or (is_full and width <= length)
+      if is_full_run(tree, hits[..last + 1], start, length) {
+        (not is_new and is_full_run(tree, hits[..last], start, length)) or width <= length
       }
     }
   }
 
   claim every start: Int {
     every length: Int {
-      if is_full_run(tree, hits[..last], counts.size, start, length) {
-        is_full_run(tree, hits[..last + 1], counts.size, start, length)
+      if not is_new and is_full_run(tree, hits[..last], start, length) {
+        is_full_run(tree, hits[..last + 1], start, length)
       }
     }
   }

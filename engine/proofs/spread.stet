@@ -10,9 +10,12 @@ spec fn Layout.is_valid(self) -> Bool {
     and are_parents_of(@tree, @stops, @parents)
 }
 
-// Whether each of the first `word_count` words has a hit within this width around the center.
+// Whether each of the first `word_count` words has a hit within this width around the center, if
+// it has any.
 spec fn takes_in(layout: Layout, center: Center, word_count: Int, width: Int) -> Bool {
-  width >= 0 and every word in 0..word_count { takes_in_word(layout, center, word, width) }
+  width >= 0 and every hit in layout.choice.hits {
+    if hit.word < word_count { takes_in_word(layout, center, hit.word, width) }
+  }
 }
 
 spec fn takes_in_word(layout: Layout, center: Center, word: Int, width: Int) -> Bool {
@@ -74,7 +77,7 @@ proof fn least_width_is_spread(
 ) {
   (tree, choice, stops) = (layout.tree, layout.choice, layout.stops)
 
-  require layout.is_valid() and word_count > 0
+  require layout.is_valid() and are_of_words(layout.choice.hits, word_count)
   require of_nodes.size == stops.size and of_edges.size == stops.size
   require every at in 0..stops.size {
     are_widths(layout, at, word_count, of_nodes[at], of_edges[at])
@@ -83,10 +86,10 @@ proof fn least_width_is_spread(
   require any at in 0..stops.size { least == of_nodes[at] or least == of_edges[at] }
   require every at in 0..stops.size { least <= of_nodes[at] and least <= of_edges[at] }
 
-  claim least >= 0 and is_spread(tree, choice.hits, word_count, least)
+  claim least >= 0 and is_spread(tree, choice.hits, least)
 
   prove every at in 0..stops.size {
-    can_fit(layout, word_count, of_nodes[at]) and can_fit(layout, word_count, of_edges[at])
+    can_fit(layout, of_nodes[at]) and can_fit(layout, of_edges[at])
   } by {
     widths_fit(layout, at, word_count, of_nodes[at], of_edges[at])
   }
@@ -96,15 +99,15 @@ proof fn least_width_is_spread(
   }
 
   prove every nodes: List<NodeId> {
-    if have_every_word(choice.hits, word_count, nodes) { not are_close(tree, nodes, least - 1) }
+    if have_every_word(choice.hits, nodes) { not are_close(tree, nodes, least - 1) }
   } by {
     close_nodes_fit_at_a_stop(layout, word_count, nodes, least - 1)
   }
 }
 
-spec fn can_fit(layout: Layout, word_count: Int, width: Int) -> Bool {
+spec fn can_fit(layout: Layout, width: Int) -> Bool {
   width >= 0 and any nodes: List<NodeId> {
-    have_every_word(layout.choice.hits, word_count, nodes) and are_close(layout.tree, nodes, width)
+    have_every_word(layout.choice.hits, nodes) and are_close(layout.tree, nodes, width)
   }
 }
 
@@ -120,7 +123,8 @@ spec fn fits_at(layout: Layout, at: Int, word_count: Int, width: Int) -> Bool {
 
 proof fn widths_fit(layout: Layout, at: Int, word_count: Int, of_node: Int, of_edge: Int) {
   require layout.is_valid() and are_widths(layout, at, word_count, of_node, of_edge)
-  claim can_fit(layout, word_count, of_node) and can_fit(layout, word_count, of_edge)
+  require are_of_words(layout.choice.hits, word_count)
+  claim can_fit(layout, of_node) and can_fit(layout, of_edge)
 
   (node, parent) = (layout.stops[at].node, layout.stops[layout.parents[at]].node)
 
@@ -133,9 +137,9 @@ proof fn hits_around_fit(layout: Layout, center: Center, word_count: Int, width:
   (tree, hits) = (layout.tree, layout.choice.hits)
 
   require center.is_in(tree) and every hit in hits { hit.node < tree.nodes.size }
-  require takes_in(layout, center, word_count, width)
+  require are_of_words(hits, word_count) and takes_in(layout, center, word_count, width)
 
-  claim can_fit(layout, word_count, width)
+  claim can_fit(layout, width)
 
   nodes = hits.map(hit => hit.node).filter(node => width_to(tree, center, node) <= width)
 
@@ -157,8 +161,8 @@ proof fn less_does_not_fit(
 proof fn close_nodes_fit_at_a_stop(layout: Layout, word_count: Int, nodes: [NodeId], width: Int) {
   (tree, top, hits) = (layout.tree, layout.choice.node, layout.choice.hits)
 
-  require layout.is_valid() and word_count > 0
-  require have_every_word(hits, word_count, nodes) and are_close(tree, nodes, width)
+  require layout.is_valid() and are_of_words(layout.choice.hits, word_count)
+  require have_every_word(hits, nodes) and are_close(tree, nodes, width)
 
   claim any at in 0..layout.stops.size { fits_at(layout, at, word_count, width) }
 
@@ -176,9 +180,7 @@ proof fn close_nodes_fit_at_a_stop(layout: Layout, word_count: Int, nodes: [Node
 proof fn middle_fits(layout: Layout, at: Int, word_count: Int, nodes: [NodeId], width: Int) {
   (tree, choice, stops, parents) = (layout.tree, layout.choice, layout.stops, layout.parents)
 
-  require layout.is_valid()
-    and 0 <= at < stops.size
-    and have_every_word(choice.hits, word_count, nodes)
+  require layout.is_valid() and 0 <= at < stops.size and have_every_word(choice.hits, nodes)
   require is_middle(tree, choice.node, nodes, width, stops[at].node)
 
   claim fits_at(layout, at, word_count, width)
