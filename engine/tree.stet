@@ -63,6 +63,10 @@ pub spec fn Tree.is_within(self, node: Int, top: Int) -> Bool {
   0 <= top < @nodes.size and top <= node < @nodes[top].end
 }
 
+pub spec fn Tree.is_below(self, node: Int, top: Int) -> Bool {
+  node != top and @is_within(node, top)
+}
+
 pub spec fn Tree.is_child_of(self, node: Int, parent: Int) -> Bool {
   0 < node < @nodes.size and @nodes[node].parent == parent
 }

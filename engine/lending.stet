@@ -1,0 +1,102 @@
+// Finds which heading lends a word to a node, without climbing from that node.
+import ./postings { Hit, are_in_order }
+import ./tree { NodeId, Tree }
+
+// The nodes start..end would all borrow a word from this hit.
+type Stretch { start: NodeId, end: NodeId, loan: Hit }
+
+pub type Lenders { by_word: List<List<Stretch>> }
+  claim every stretches in @by_word { follow_each_other(stretches) }
+  claim every word, stretches in @by_word {
+    every stretch in stretches { stretch.loan.word == word }
+  }
+
+spec fn follow_each_other(stretches: [Stretch]) -> Bool {
+  (every stretch in stretches { stretch.start < stretch.end }) and every j in 0..stretches.size {
+    every i in 0..j { stretches[i].end <= stretches[j].start }
+  }
+}
+
+// Whether the node would borrow this hit, if it lacked the word.
+pub spec fn Lenders.lend(self, node: Int, hit: Hit) -> Bool {
+  @by_word.get(hit.word) is some(stretches)
+    and any stretch in stretches { stretch.start <= node < stretch.end and stretch.loan == hit }
+}
+
+pub spec fn Lenders.lend_word(self, node: Int, word: Int) -> Bool {
+  @by_word.get(word) is some(stretches) and cover(stretches, node)
+}
+
+spec fn cover(stretches: [Stretch], node: Int) -> Bool {
+  any stretch in stretches { stretch.start <= node < stretch.end }
+}
+
+// Whether a hit is the first offer of its word in the nearest node above `node` that has one.
+pub spec fn is_best_offer(tree: Tree, offers: [Hit], node: Int, hit: Hit) -> Bool {
+  offers.has(hit) and tree.is_below(node, hit.node) and every other in offers {
+    if other.word == hit.word and tree.is_below(node, other.node) {
+      other.node < hit.node or (other.node == hit.node and other.position >= hit.position)
+    }
+  }
+}
+
+// Whether each node is lent every word that's offered above it, and only by the best offer.
+pub spec fn Lenders.are_for(self, tree: Tree, offers: [Hit]) -> Bool {
+  (every node: NodeId {
+    every hit: Hit {
+      if @lend(node, hit) { is_best_offer(tree, offers, node, hit) }
+    }
+  })
+    and every node: NodeId {
+      every offer in offers {
+        if tree.is_below(node, offer.node) { @lend_word(node, offer.word) }
+      }
+    }
+}
+
+// `offers` has the hits that are in headings.
+pub fn Lenders.new(tree: Tree, offers: [Hit], word_count: Size) -> Lenders {
+  proved require are_in_order(offers)
+  proved require every offer in offers { offer.node < tree.nodes.size and offer.word < word_count }
+  claim result.are_for(tree, offers)
+
+  var by_word = List.filled(word_count, List<Hit>())
+  for offer in offers { by_word[offer.word].push(offer) }
+  Lenders { by_word: by_word.map(own => stretches_of(tree, own)) }
+}
+
+// Takes the offers of one word. The best one only changes where a heading's branch starts or ends,
+// so it jumps from each of those places to the next.
+fn stretches_of(tree: Tree, offers: [Hit]) -> List<Stretch> {
+  // `open` has the first offer of each heading above the node `at`, with the nearest on top. One
+  // whose branch has ended is only dropped once it's on top.
+  var stretches = List<Stretch>(), open = List<Hit>(), unread = 0, at = 0
+  while at < tree.nodes.size {
+    while offers.get(unread) is some(offer) and offer.node < at {
+      if open.last()?.node != offer.node { open.push(offer) }
+      unread += 1
+    }
+
+    while open.last() is some(top) and tree.nodes[top.node].end <= at { _ = open.pop() }
+
+    var end = if offers.get(unread) is some(next) { next.node + 1 } else { tree.nodes.size }
+    if open.last() is some(loan) {
+      end = min(end, tree.nodes[loan.node].end)
+      stretches.push(Stretch { start: at, end, loan })
+    }
+
+    at = end
+  }
+
+  stretches
+}
+
+// Returns the hit that a node would borrow, if it lacked the word.
+pub fn Lenders.loan_to(self, node: NodeId, word: Size) -> Hit? {
+  claim (result is not none) == @lend_word(node, word)
+  claim if result is some(loan) { loan.word == word and @lend(node, loan) }
+
+  stretches = try @by_word.get(word)
+  stretch = try stretches.get(stretches.partition_point(earlier => earlier.end <= node))
+  if stretch.start <= node { stretch.loan } else { none }
+}
