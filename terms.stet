@@ -1,4 +1,4 @@
-// The terms that the claims of `search` are written in. They say what the answers should be from
+// The terms that the claims of a search are written in. They say what the answers should be from
 // the index and the query alone, and use none of the code that finds or measures them.
 part of treesearch
 
@@ -11,16 +11,29 @@ pub spec fn Search.counts_at(self, id: Int, position: Int, word: Str) -> Bool {
     and scope.counts(@index.tree, @options, id, word)
 }
 
-// Whether a node is of a permitted kind, and holds every word once its answering descendants are
-// set aside. A limit plays no part in that.
+// Whether a node is of a permitted kind and, once its answering descendants are set aside, holds
+// some word and is lent the rest. A limit plays no part in that.
 pub spec fn Search.qualifies(self, top: Int) -> Bool {
   decreases (max(@index.tree.nodes.size - top, 0), 2)
 
   nodes = @index.tree.nodes
   0 <= top < nodes.size
     and @kinds.has(nodes[top].kind)
-    and @words.size > 0
-    and every word in @words { @holds(top, word) }
+    and (any word in @words { @holds(top, word) })
+    and every word in @words { @holds(top, word) or @is_lent(top, word) }
+}
+
+pub spec fn Search.is_lent(self, top: Int, word: Str) -> Bool {
+  any id: NodeId {
+    any position: Size { @lends(top, id, position, word) }
+  }
+}
+
+// Whether the node `id` is a heading above `top`, and the word counts at this position in it.
+pub spec fn Search.lends(self, top: Int, id: Int, position: Int, word: Str) -> Bool {
+  @index.tree.is_below(top, id)
+    and @options.headings.has(@index.tree.nodes[id].kind)
+    and @counts_at(id, position, word)
 }
 
 // Whether `top` has a match of the word, once its answering descendants are set aside.
@@ -49,8 +62,25 @@ pub spec fn Search.is_match(self, top: Int, id: Int, position: Int, word: Str) -
 // Whether each of the answers ranks before the node `top`, by its true spread and span.
 pub spec fn Search.ranks_after(self, top: Int, answers: [Answer]) -> Bool {
   any rank: (Size, Size, NodeId) {
-    rank.2 == top and @is_rank(rank) and ranking.all_beat(answers, rank)
+    rank.2 == top and @is_rank(rank) and every answer in answers { answer.rank() < rank }
   }
+}
+
+// The same, where the number of words that it borrows comes first.
+pub spec fn Search.ranks_after_full(self, top: Int, answers: [FullAnswer]) -> Bool {
+  any rank: (Size, Size, Size, NodeId) {
+    rank.3 == top and @is_full_rank(rank) and ranking.all_beat(answers, rank)
+  }
+}
+
+// Whether a rank has the number of words that its node lacks, and then its true spread and span.
+pub spec fn Search.is_full_rank(self, rank: (Int, Int, Int, Int)) -> Bool {
+  (borrow_count, spread, span, top) = rank
+  borrow_count == @lacking_count(top) and @is_rank((spread, span, top))
+}
+
+pub spec fn Search.lacking_count(self, top: Int) -> Int {
+  SpecSet.of(@words).keys().count(word => not @holds(top, word))
 }
 
 // Whether a rank has the true spread and span of its node.
@@ -61,8 +91,8 @@ pub spec fn Search.is_rank(self, rank: (Int, Int, Int)) -> Bool {
   @is_spread(top, spread) and @is_span(top, span)
 }
 
-// Whether some nodes that have a match of every word for `top` are within this many edges of each
-// other, and no such nodes are closer.
+// Whether some nodes that have a match of every word that `top` holds are within this many edges of
+// each other, and no such nodes are closer.
 pub spec fn Search.is_spread(self, top: Int, least: Int) -> Bool {
   (any nodes: List<NodeId> {
     @have_every_word(top, nodes) and are_close(@index.tree, nodes, least)
@@ -73,7 +103,9 @@ pub spec fn Search.is_spread(self, top: Int, least: Int) -> Bool {
 }
 
 pub spec fn Search.have_every_word(self, top: Int, nodes: [NodeId]) -> Bool {
-  every word in @words { @have_word(top, word, nodes) }
+  every word in @words {
+    if @holds(top, word) { @have_word(top, word, nodes) }
+  }
 }
 
 pub spec fn Search.have_word(self, top: Int, word: Str, nodes: [NodeId]) -> Bool {
@@ -82,8 +114,8 @@ pub spec fn Search.have_word(self, top: Int, word: Str, nodes: [NodeId]) -> Bool
   }
 }
 
-// Whether some run of this many tokens has a match of every word for `top`, and no shorter one
-// does.
+// Whether some run of this many tokens has a match of every word that `top` holds, and no
+// shorter one does.
 pub spec fn Search.is_span(self, top: Int, shortest: Int) -> Bool {
   (any start: Int { @is_full_run(top, start, shortest) }) and every start: Int {
     every length: Int {
@@ -93,7 +125,9 @@ pub spec fn Search.is_span(self, top: Int, shortest: Int) -> Bool {
 }
 
 pub spec fn Search.is_full_run(self, top: Int, start: Int, length: Int) -> Bool {
-  every word in @words { @run_has(top, word, start, length) }
+  every word in @words {
+    if @holds(top, word) { @run_has(top, word, start, length) }
+  }
 }
 
 pub spec fn Search.run_has(self, top: Int, word: Str, start: Int, length: Int) -> Bool {
@@ -113,4 +147,60 @@ pub spec fn Search.shows_own_matches(self, branch: Branch) -> Bool {
       }
     }
   }
+}
+
+// Whether the list is in document order, and has just the words that `top` lacks.
+pub spec fn Search.lists_loans(self, top: Int, borrowed: [Borrowed]) -> Bool {
+  (every loan in borrowed { not @holds(top, loan.word) and @is_nearest_loan(top, loan) })
+    and (every word in @words {
+      @holds(top, word) or any loan in borrowed { loan.word == word }
+    })
+    and every j in 0..borrowed.size {
+      every i in 0..j {
+        (borrowed[i].id, borrowed[i].position) < (borrowed[j].id, borrowed[j].position)
+      }
+    }
+}
+
+// Whether a loan describes the nearest heading that lends its word to `top`, and the word's first
+// position there.
+pub spec fn Search.is_nearest_loan(self, top: Int, loan: Borrowed) -> Bool {
+  @lends(top, loan.id, loan.position, loan.word)
+    and loan.kind == @index.tree.nodes[loan.id].kind
+    and loan.label == @index.tree.nodes[loan.id].label
+    and every id: NodeId {
+      every position: Size {
+        if @lends(top, id, position, loan.word) {
+          id < loan.id or (id == loan.id and position >= loan.position)
+        }
+      }
+    }
+}
+
+pub spec fn Search.has_every_word(self, answer: FullAnswer) -> Bool {
+  every word in @words {
+    (any id in 0..@index.tree.nodes.size { answer.branch.shows(id, word) })
+      or any loan in answer.borrowed {
+        loan.word == word and @index.tree.is_below(answer.branch.id, loan.id)
+      }
+  }
+}
+
+// Whether an answer is of a permitted kind and isn't skipped, and each word that it shows or
+// borrows is really there, and counts.
+pub spec fn Search.stays_in_scope(self, answer: FullAnswer) -> Bool {
+  @kinds.has(answer.branch.kind)
+    and not scope.is_inside(@index.tree, answer.branch.id, @options.skipped)
+    and (every loan in answer.borrowed { @counts_at(loan.id, loan.position, loan.word) })
+    and every id: NodeId {
+      every position: Size {
+        every word: Text {
+          if answer.branch.shows_at(id, position, word) { @counts_at(id, position, word) }
+        }
+      }
+    }
+}
+
+spec fn has_answer_at(answers: [Answer], id: Int) -> Bool {
+  any answer in answers { answer.branch.id == id }
 }

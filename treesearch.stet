@@ -8,9 +8,10 @@ part terms, proofs/search, proofs/ranks
 import ./engine/choosing { Choice, Query, choose }
 import ./engine/closeness
 import ./engine/distance { are_close }
+import ./engine/lending { Lenders, offers_among }
 import ./engine/postings { Hit, Postings, are_distinct, are_in_order }
 import ./engine/pruning { is_cut_from }
-import ./engine/ranking { best_answers, has_answer_at }
+import ./engine/ranking { best_answers }
 import ./engine/scope { hits_that_count }
 import ./engine/tree { Tree, flatten, most_tokens, too_many_tokens }
 
@@ -19,6 +20,8 @@ pub type NodeId = tree.NodeId
 pub type Branch = pruning.Branch
 pub type Match = pruning.Match
 pub type Answer = ranking.Answer
+pub type FullAnswer = ranking.FullAnswer
+pub type Borrowed = ranking.Borrowed
 pub type Options = scope.Options
 pub type Confinement = scope.Confinement
 
@@ -143,35 +146,53 @@ pub fn Index.search(self, words: [Str], kinds: [Str], limit: Size? = none) -> Li
   claim never panics
   claim terminates
 
-  @search_with(words, kinds, Options {}, limit)
+  found = @search_with(words, kinds, Options {}, limit)
+  var answers = List<Answer>()
+  answers.reserve(found.size)
+  for FullAnswer { branch, spread, span, borrowed: _ } in take found {
+    answers.push(Answer { branch, spread, span })
+  }
+
+  answers
 }
 
-// Searches as `search` does, with options that say where the words count.
+// Searches as `search` does, but a word only counts where the options let it, and a node that has a
+// match may borrow the words that it lacks from the headings above it.
+//
+// The answers that borrow the fewest words come first. Spread and span leave those words out.
 pub fn Index.search_with(
   self,
   words: [Str],
   kinds: [Str],
   options: Options,
   limit: Size? = none,
-) -> List<Answer> {
+) -> List<FullAnswer> {
   spec search = Search { index: self, words, kinds, options }
 
   // Each node of a pruned tree is one of the document's, and sits under its own parent.
   claim every answer in result { is_cut_from(@tree, answer.branch) }
 
+  // Every answer shows or borrows every word, and takes none from a place that's ruled out.
+  claim every answer in result {
+    search.has_every_word(answer) and search.stays_in_scope(answer)
+  }
+
   // Only the nodes that qualify are returned, and one is only left out if the limit is reached.
   claim every answer in result { search.qualifies(answer.branch.id) }
   claim every id in 0..@tree.nodes.size {
-    if search.qualifies(id) and not has_answer_at(result, id) { limit == result.size }
+    if search.qualifies(id) and not ranking.has_answer_at(result, id) { limit == result.size }
   }
 
   // Each shows just the matches that are left to it, even if the limit drops its descendants.
   claim every answer in result { search.shows_own_matches(answer.branch) }
 
-  // Each reports how close its own matches really are.
-  claim every answer in result { search.is_rank(answer.rank()) }
+  // Each borrows just the words that it lacks, from the nearest headings.
+  claim every answer in result { search.lists_loans(answer.branch.id, answer.borrowed) }
 
-  // No node answers twice, and the closest come first.
+  // Each reports how close its own matches really are.
+  claim every answer in result { search.is_full_rank(answer.rank()) }
+
+  // No node answers twice. Those that borrow the least come first, and then the closest.
   claim every j in 0..result.size {
     every i in 0..j {
       result[i].branch.id != result[j].branch.id and result[i].rank() < result[j].rank()
@@ -181,7 +202,9 @@ pub fn Index.search_with(
   // A limit keeps the best.
   claim if limit is some(most) { result.size <= most }
   claim every id in 0..@tree.nodes.size {
-    if search.qualifies(id) and not has_answer_at(result, id) { search.ranks_after(id, result) }
+    if search.qualifies(id) and not ranking.has_answer_at(result, id) {
+      search.ranks_after_full(id, result)
+    }
   }
 
   claim never panics
@@ -197,11 +220,11 @@ pub fn Index.search_with(
     choice_is_complete(search, distinct_words, query, choices, choice)
   }
 
-  answers = best_answers(@tree, choices, distinct_words, limit)
+  answers = best_answers(@tree, query.lenders, choices, distinct_words, limit)
 
-  proof ranks_by_word(search, distinct_words, choices, answers)
+  proof ranks_by_word(search, query.lenders, distinct_words, choices, answers)
   proof dropped_by_word(search, distinct_words, choices, answers)
-  proof shown_by_word(search, distinct_words, choices, answers)
+  proof shown_by_word(search, query.lenders, distinct_words, choices, answers)
 
   answers
 }
@@ -211,10 +234,13 @@ fn Index.query(self, words: [Str], kinds: [Str], options: Options) -> Query {
   claim result.word_count == words.size and are_counted_hits(self, words, options, result.hits)
   claim every kind: Text { result.kinds.has(kind) == kinds.has(kind) }
 
+  hits = hits_that_count(@tree, @postings.hits(words), words, options)
+  offers = offers_among(@tree, hits, options.headings)
   Query {
-    hits: hits_that_count(@tree, @postings.hits(words), words, options),
+    hits,
     word_count: words.size,
     kinds: Set.of(kinds.map(kind => "{kind}")),
+    lenders: Lenders(@tree, offers, words.size),
   }
 }
 

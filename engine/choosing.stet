@@ -1,15 +1,16 @@
 // Decides which nodes answer a query.
+import ./lending { Lenders }
 import ./paths { Stop, leads_to_hit, walk_back }
-import ./postings { Hit, are_in_order }
+import ./postings { Hit, are_in_order, has_word, lacking_count }
 import ./tree { NodeId, Tree }
 import ./unclaimed { Unclaimed }
 
-// `hits` has the occurrences of its words, and `kinds` has the kinds of node that may answer.
-pub data Query { hits: List<Hit>, word_count: Size, kinds: Set<Text> }
+// `hits` has the occurrences that count, and `kinds` has the kinds of node that may answer.
+pub data Query { hits: List<Hit>, word_count: Size, kinds: Set<Text>, lenders: Lenders }
 
 // A node that answers, with the hits in its branch that no answering descendant has claimed. Those
-// are in document order.
-pub data Choice { node: NodeId, hits: List<Hit> }
+// are in document order. It borrows each word that they lack.
+pub data Choice { node: NodeId, hits: List<Hit>, borrow_count: Size }
 
 // Returns the nodes that answer, from the last to the first.
 //
@@ -78,11 +79,26 @@ fn judge(
       == (query.hits.has(hit) and is_left_to(tree, choices, hit.node, id))
   }
 
-  if unclaimed.has_every_word_before(node.end) and query.kinds.has(node.kind) {
-    choice = Choice { node: id, hits: unclaimed.take_before(node.end) }
+  if unclaimed.has_any_before(node.end)
+      and count_loans(query, unclaimed, id, node.end) is some(borrow_count)
+      and query.kinds.has(node.kind) {
+    choice = Choice { node: id, hits: unclaimed.take_before(node.end), borrow_count }
     proof earlier_choice_changes_nothing(tree, query, choices, choice)
     choices.push(choice)
   }
+}
+
+// Returns how many words a node would have to borrow, or none if one of them isn't lent to it.
+// `end` is the end of its branch.
+fn count_loans(query: Query, unclaimed: Unclaimed, id: NodeId, end: NodeId) -> Size? {
+  var count = 0
+  for word in 0..query.word_count {
+    if unclaimed.has_word_before(word, end) { continue }
+    if query.lenders.loan_to(id, word) is none { return none }
+    count += 1
+  }
+
+  count
 }
 
 // Whether a node is in the branch of an answer that comes after `top`.
@@ -98,8 +114,9 @@ pub spec fn is_left_to(tree: Tree, choices: [Choice], node: Int, top: Int) -> Bo
 pub spec fn qualifies(tree: Tree, query: Query, choices: [Choice], top: Int) -> Bool {
   0 <= top < tree.nodes.size
     and query.kinds.has(tree.nodes[top].kind)
+    and (any hit in query.hits { is_left_to(tree, choices, hit.node, top) })
     and every word in 0..query.word_count {
-      any hit in query.hits {
+      query.lenders.lend_word(top, word) or any hit in query.hits {
         hit.word == word and is_left_to(tree, choices, hit.node, top)
       }
     }
@@ -107,10 +124,13 @@ pub spec fn qualifies(tree: Tree, query: Query, choices: [Choice], top: Int) -> 
 
 // Whether a choice qualifies, and has just the hits that are left to it.
 pub spec fn is_sound(tree: Tree, query: Query, choices: [Choice], choice: Choice) -> Bool {
-  qualifies(tree, query, choices, choice.node) and are_in_order(choice.hits) and every hit: Hit {
-    choice.hits.has(hit)
-      == (query.hits.has(hit) and is_left_to(tree, choices, hit.node, choice.node))
-  }
+  qualifies(tree, query, choices, choice.node)
+    and choice.borrow_count == lacking_count(choice.hits, query.word_count)
+    and are_in_order(choice.hits)
+    and every hit: Hit {
+      choice.hits.has(hit)
+        == (query.hits.has(hit) and is_left_to(tree, choices, hit.node, choice.node))
+    }
 }
 
 pub spec fn misses_none_from(tree: Tree, query: Query, choices: [Choice], first: Int) -> Bool {

@@ -1,5 +1,5 @@
 // Finds which heading lends a word to a node, without climbing from that node.
-import ./postings { Hit, are_in_order }
+import ./postings { Hit, are_in_order, has_word, lacking_count }
 import ./tree { NodeId, Tree }
 
 // The nodes start..end would all borrow a word from this hit.
@@ -54,7 +54,28 @@ pub spec fn Lenders.are_for(self, tree: Tree, offers: [Hit]) -> Bool {
     }
 }
 
-// `offers` has the hits that are in headings.
+pub spec fn Lenders.are_in(self, tree: Tree) -> Bool {
+  every node: NodeId {
+    every hit: Hit {
+      if @lend(node, hit) { hit.node < tree.nodes.size }
+    }
+  }
+}
+
+// Returns the hits that are in headings.
+pub fn offers_among(tree: Tree, hits: [Hit], headings: [Text]) -> List<Hit> {
+  proved require are_in_order(hits) and every hit in hits { hit.node < tree.nodes.size }
+  claim are_in_order(result)
+  claim every hit: Hit {
+    result.has(hit) == (hits.has(hit) and headings.has(tree.nodes[hit.node].kind))
+  }
+
+  if headings.is_empty() { return [] }
+
+  kinds = Set.of(headings)
+  hits.filter(hit => kinds.has(tree.nodes[hit.node].kind))
+}
+
 pub fn Lenders.new(tree: Tree, offers: [Hit], word_count: Size) -> Lenders {
   proved require are_in_order(offers)
   proved require every offer in offers { offer.node < tree.nodes.size and offer.word < word_count }
@@ -99,4 +120,37 @@ pub fn Lenders.loan_to(self, node: NodeId, word: Size) -> Hit? {
   stretches = try @by_word.get(word)
   stretch = try stretches.get(stretches.partition_point(earlier => earlier.end <= node))
   if stretch.start <= node { stretch.loan } else { none }
+}
+
+// Returns what a node borrows, given its own hits.
+pub fn Lenders.loans_to(self, node: NodeId, hits: [Hit], word_count: Size) -> List<Hit> {
+  proved require every hit in hits { hit.word < word_count }
+  proved require every word in 0..word_count { has_word(hits, word) or @lend_word(node, word) }
+  claim @are_loans(node, hits, word_count, result)
+
+  var is_held = List.filled(word_count, false)
+  for hit in hits { is_held[hit.word] = true }
+
+  var loans = List<Hit>()
+  for word in 0..word_count {
+    if is_held[word] { continue }
+    loans.push(@loan_to(node, word) else panic("an answer is lent each word that it lacks"))
+  }
+
+  loans.sort_by(loan => (loan.node, loan.position))
+  loans
+}
+
+// Whether the loans are in document order, and there's just one for each word that has no hit.
+pub spec fn Lenders.are_loans(self, node: Int, hits: [Hit], word_count: Int, loans: [Hit]) -> Bool {
+  loans.size == lacking_count(hits, word_count)
+    and (every loan in loans {
+      loan.word < word_count and not has_word(hits, loan.word) and @lend(node, loan)
+    })
+    and (every word in 0..word_count { has_word(hits, word) or has_word(loans, word) })
+    and every j in 0..loans.size {
+      every i in 0..j {
+        loans[i].word != loans[j].word and loans[i].place() <= loans[j].place()
+      }
+    }
 }

@@ -45,6 +45,11 @@ pub spec fn has_word(hits: [Hit], word: Int) -> Bool {
   any hit in hits { hit.word == word }
 }
 
+// How many of the query's words have none of the hits.
+pub spec fn lacking_count(hits: [Hit], word_count: Int) -> Int {
+  range_list(0, word_count).count(word => not has_word(hits, word))
+}
+
 // `tokens` has each node's tokens, by its id.
 pub fn Postings.new(tokens: [[Text]]) -> Postings {
   claim every node: NodeId {

@@ -1,7 +1,9 @@
 // Puts the nodes that answer in order, and prunes the best of them.
 import ./choosing { Choice, are_last_first }
 import ./closeness
+import ./lending { Lenders }
 import ./paths { are_under }
+import ./postings { Hit, has_word, lacking_count }
 import ./pruning { Branch, has_hit, is_cut_from, prune }
 import ./tree { NodeId, Tree }
 
@@ -16,15 +18,36 @@ pub data Answer {
   span: Size,
 }
 
-// `at` is a choice's index. Its tree isn't built yet, since it may be past the limit.
-type Ranked { spread: Size, span: Size, node: NodeId, at: Size }
+// An Answer, along with the words that it borrows from headings. Its spread and span only measure
+// the others. It's a type of its own because a new field would break callers' patterns of Answer.
+pub data FullAnswer {
+  branch: Branch,
+  spread: Size,
+  span: Size,
+  // In document order.
+  borrowed: List<Borrowed>,
+}
 
-pub fn best_answers(tree: Tree, choices: [Choice], words: [Str], limit: Size?) -> List<Answer> {
+// A query word, its position among a heading's tokens, and that heading's id, kind and label.
+pub data Borrowed { word: Text, position: Size, id: NodeId, kind: Text, label: Text }
+
+// `at` is a choice's index. Its tree isn't built yet, since it may be past the limit.
+type Ranked { borrow_count: Size, spread: Size, span: Size, node: NodeId, at: Size }
+
+pub fn best_answers(
+  tree: Tree,
+  lenders: Lenders,
+  choices: [Choice],
+  words: [Str],
+  limit: Size?,
+) -> List<FullAnswer> {
   proved require are_last_first(choices)
   proved require every choice in choices { is_complete(tree, choice, words.size) }
+  proved require lenders.are_in(tree)
+  proved require every choice in choices { can_borrow(lenders, choice, words.size) }
   claim result.size == min(limit else choices.size, choices.size)
   claim every answer in result {
-    any choice in choices { is_answer_for(tree, words, choice, answer) }
+    any choice in choices { is_answer_for(tree, lenders, words, choice, answer) }
   }
 
   claim every choice in choices { has_answer_at(result, choice.node) or limit == result.size }
@@ -42,14 +65,15 @@ pub fn best_answers(tree: Tree, choices: [Choice], words: [Str], limit: Size?) -
   spec whole = ranking
   if limit is some(most) { ranking.truncate(most) }
 
-  var answers = List<Answer>()
+  var answers = List<FullAnswer>()
   for place, entry in ranking {
     invariant answers.size == place
 
-    answers.push(Answer {
+    answers.push(FullAnswer {
       branch: prune(tree, choices[entry.at], words),
       spread: entry.spread,
       span: entry.span,
+      borrowed: borrowed_by(tree, lenders, choices[entry.at], words),
     })
   }
 
@@ -62,6 +86,22 @@ pub fn best_answers(tree: Tree, choices: [Choice], words: [Str], limit: Size?) -
   }
 
   answers
+}
+
+fn borrowed_by(tree: Tree, lenders: Lenders, choice: Choice, words: [Str]) -> List<Borrowed> {
+  proved require every hit in choice.hits { hit.word < words.size }
+  proved require can_borrow(lenders, choice, words.size) and lenders.are_in(tree)
+  claim result.size == choice.borrow_count and lists_loans(tree, lenders, words, choice, result)
+
+  if choice.borrow_count == 0 { return [] }
+
+  lenders.loans_to(choice.node, choice.hits, words.size).map(loan => Borrowed {
+    word: words[loan.word],
+    position: loan.position,
+    id: loan.node,
+    kind: tree.nodes[loan.node].kind,
+    label: tree.nodes[loan.node].label,
+  })
 }
 
 fn ranked(tree: Tree, choices: [Choice], word_count: Size) -> List<Ranked> {
@@ -90,16 +130,26 @@ fn ranked(tree: Tree, choices: [Choice], word_count: Size) -> List<Ranked> {
 
     spread = closeness.spread(tree, choice, word_count)
     span = closeness.span(tree, choice.hits, word_count)
-    ranking.push(Ranked { spread, span, node: choice.node, at })
+    ranking.push(Ranked { borrow_count: choice.borrow_count, spread, span, node: choice.node, at })
   }
 
   ranking.sort_by(entry => entry.rank())
   ranking
 }
 
-fn Ranked.rank(self) -> (Size, Size, NodeId) { (@spread, @span, @node) }
+fn Ranked.rank(self) -> (Size, Size, Size, NodeId) { (@borrow_count, @spread, @span, @node) }
 
 pub spec fn Answer.rank(self) -> (Int, Int, Int) { (@spread, @span, @branch.id) }
+
+pub spec fn FullAnswer.rank(self) -> (Int, Int, Int, Int) {
+  (@borrowed.size, @spread, @span, @branch.id)
+}
+
+pub spec fn can_borrow(lenders: Lenders, choice: Choice, word_count: Int) -> Bool {
+  choice.borrow_count == lacking_count(choice.hits, word_count) and every word in 0..word_count {
+    has_word(choice.hits, word) or lenders.lend_word(choice.node, word)
+  }
+}
 
 // Whether a choice has all that it needs to be measured and pruned.
 pub spec fn is_complete(tree: Tree, choice: Choice, word_count: Int) -> Bool {
@@ -108,30 +158,48 @@ pub spec fn is_complete(tree: Tree, choice: Choice, word_count: Int) -> Bool {
     and closeness.are_in_reading_order(tree, choice.hits)
 }
 
-pub spec fn is_rank_of(tree: Tree, choice: Choice, word_count: Int, rank: (Int, Int, Int)) -> Bool {
-  (spread, span, node) = rank
+pub spec fn is_rank_of(
+  tree: Tree,
+  choice: Choice,
+  word_count: Int,
+  rank: (Int, Int, Int, Int),
+) -> Bool {
+  (borrow_count, spread, span, node) = rank
   node == choice.node
+    and borrow_count == choice.borrow_count
     and closeness.is_spread(tree, choice.hits, spread)
     and closeness.is_span(tree, choice.hits, span)
 }
 
-pub spec fn ranks_after(tree: Tree, choice: Choice, word_count: Int, answers: [Answer]) -> Bool {
-  any rank: (Size, Size, NodeId) {
+pub spec fn ranks_after(
+  tree: Tree,
+  choice: Choice,
+  word_count: Int,
+  answers: [FullAnswer],
+) -> Bool {
+  any rank: (Size, Size, Size, NodeId) {
     is_rank_of(tree, choice, word_count, rank) and all_beat(answers, rank)
   }
 }
 
-pub spec fn all_beat(answers: [Answer], rank: (Int, Int, Int)) -> Bool {
+pub spec fn all_beat(answers: [FullAnswer], rank: (Int, Int, Int, Int)) -> Bool {
   every answer in answers { answer.rank() < rank }
 }
 
-pub spec fn has_answer_at(answers: [Answer], id: Int) -> Bool {
+pub spec fn has_answer_at(answers: [FullAnswer], id: Int) -> Bool {
   any answer in answers { answer.branch.id == id }
 }
 
-pub spec fn is_answer_for(tree: Tree, words: [Str], choice: Choice, answer: Answer) -> Bool {
+pub spec fn is_answer_for(
+  tree: Tree,
+  lenders: Lenders,
+  words: [Str],
+  choice: Choice,
+  answer: FullAnswer,
+) -> Bool {
   is_rank_of(tree, choice, words.size, answer.rank())
     and is_cut_from(tree, answer.branch)
+    and lists_loans(tree, lenders, words, choice, answer.borrowed)
     and every id: NodeId {
       every position: Size {
         every word: Text {
@@ -140,4 +208,29 @@ pub spec fn is_answer_for(tree: Tree, words: [Str], choice: Choice, answer: Answ
         }
       }
     }
+}
+
+pub spec fn lists_loans(
+  tree: Tree,
+  lenders: Lenders,
+  words: [Str],
+  choice: Choice,
+  borrowed: [Borrowed],
+) -> Bool {
+  opaque
+
+  any loans: List<Hit> {
+    lenders.are_loans(choice.node, choice.hits, words.size, loans)
+      and describe(tree, words, borrowed, loans)
+  }
+}
+
+pub spec fn describe(tree: Tree, words: [Str], borrowed: [Borrowed], loans: [Hit]) -> Bool {
+  borrowed.size == loans.size and every at, shown in borrowed {
+    (shown.id, shown.position) == loans[at].place()
+      and words.get(loans[at].word) == shown.word
+      and tree.nodes.get(shown.id) is some(heading)
+      and shown.kind == heading.kind
+      and shown.label == heading.label
+  }
 }

@@ -3,12 +3,15 @@ import ./paths { leads_to_hit, walk_back }
 import ./postings { Hit, are_distinct, are_in_order }
 import ./tree { NodeId, Tree }
 
-// Where a search's words count.
+// Where a search's words count, and which nodes lend them.
 pub data Options {
   // No word counts in a node of one of these kinds, or anywhere below one.
   skipped: List<Text> = [],
   // Skipping wins over these. A word that's confined twice has both lists of kinds.
   confined: List<Confinement> = [],
+  // A node of one of these kinds lends the words that count among its own tokens to every node
+  // below it.
+  headings: List<Text> = [],
 }
 
 // The word only counts in a node of one of the kinds, or anywhere below one.

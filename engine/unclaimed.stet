@@ -58,12 +58,17 @@ fn Unclaimed.push(edit self, hit: Hit) {
   @tops[hit.word] = @stack.size - 1
 }
 
-pub fn Unclaimed.has_every_word_before(self, end: NodeId) -> Bool {
-  claim result == every word in 0..@word_count() {
-    any hit in @hits() { hit.word == word and hit.node < end }
-  }
+pub fn Unclaimed.has_word_before(self, word: Size, end: NodeId) -> Bool {
+  proved require word < @word_count()
+  claim result == any hit in @hits() { hit.word == word and hit.node < end }
 
-  @tops.all(top => top is some(at) and @stack[at].hit.node < end)
+  @tops[word] is some(at) and @stack[at].hit.node < end
+}
+
+pub fn Unclaimed.has_any_before(self, end: NodeId) -> Bool {
+  claim result == any hit in @hits() { hit.node < end }
+
+  @stack.last() is some(entry) and entry.hit.node < end
 }
 
 // Removes the hits that come before a node, and returns them in document order.

@@ -13,21 +13,27 @@ proof fn choice_is_complete(
   claim ranking.is_complete(search.index.tree, choice, distinct.size)
 }
 
-proof fn ranks_by_word(search: Search, distinct: [Str], choices: [Choice], answers: [Answer]) {
+proof fn ranks_by_word(
+  search: Search,
+  lenders: Lenders,
+  distinct: [Str],
+  choices: [Choice],
+  answers: [FullAnswer],
+) {
   require has_same_words(search, distinct) and are_distinct(distinct)
   require every choice in choices { has_own_matches(search, distinct, choice) }
   require every answer in answers {
     any choice in choices {
-      ranking.is_answer_for(search.index.tree, distinct, choice, answer)
+      ranking.is_answer_for(search.index.tree, lenders, distinct, choice, answer)
     }
   }
 
-  claim every answer in answers { search.is_rank(answer.rank()) }
+  claim every answer in answers { search.is_full_rank(answer.rank()) }
 
   prove every answer in answers {
     every choice in choices {
       if ranking.is_rank_of(search.index.tree, choice, distinct.size, answer.rank()) {
-        search.is_rank(answer.rank())
+        search.is_full_rank(answer.rank())
       }
     }
   } by {
@@ -37,7 +43,12 @@ proof fn ranks_by_word(search: Search, distinct: [Str], choices: [Choice], answe
 
 // Why a limit keeps the best: a choice that the engine ranks after the answers does so in the
 // query's terms too.
-proof fn dropped_by_word(search: Search, distinct: [Str], choices: [Choice], answers: [Answer]) {
+proof fn dropped_by_word(
+  search: Search,
+  distinct: [Str],
+  choices: [Choice],
+  answers: [FullAnswer],
+) {
   tree = search.index.tree
 
   require has_same_words(search, distinct) and are_distinct(distinct)
@@ -45,24 +56,24 @@ proof fn dropped_by_word(search: Search, distinct: [Str], choices: [Choice], ans
 
   claim every choice in choices {
     if ranking.ranks_after(tree, choice, distinct.size, answers) {
-      search.ranks_after(choice.node, answers)
+      search.ranks_after_full(choice.node, answers)
     }
   }
 
   prove every choice in choices {
-    every rank: (Size, Size, NodeId) {
-      if ranking.is_rank_of(tree, choice, distinct.size, rank) { search.is_rank(rank) }
+    every rank: (Size, Size, Size, NodeId) {
+      if ranking.is_rank_of(tree, choice, distinct.size, rank) { search.is_full_rank(rank) }
     }
   } by {
     same_rank(search, distinct, choice, rank)
   }
 }
 
-proof fn same_rank(search: Search, distinct: [Str], choice: Choice, rank: (Int, Int, Int)) {
+proof fn same_rank(search: Search, distinct: [Str], choice: Choice, rank: (Int, Int, Int, Int)) {
   require has_same_words(search, distinct) and are_distinct(distinct)
   require has_own_matches(search, distinct, choice)
   require ranking.is_rank_of(search.index.tree, choice, distinct.size, rank)
-  claim search.is_rank(rank)
+  claim search.is_full_rank(rank)
 
   same_sets(search, distinct, choice)
   same_runs(search, distinct, choice)

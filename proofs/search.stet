@@ -96,14 +96,20 @@ proof fn same_nodes_left(search: Search, choices: [Choice], top: Int) {
   }
 }
 
-proof fn shown_by_word(search: Search, distinct: [Str], choices: [Choice], answers: [Answer]) {
+proof fn shown_by_word(
+  search: Search,
+  lenders: Lenders,
+  distinct: [Str],
+  choices: [Choice],
+  answers: [FullAnswer],
+) {
   require every choice in choices {
     search.qualifies(choice.node) and has_own_matches(search, distinct, choice)
   }
 
   require every answer in answers {
     any choice in choices {
-      ranking.is_answer_for(search.index.tree, distinct, choice, answer)
+      ranking.is_answer_for(search.index.tree, lenders, distinct, choice, answer)
     }
   }
 

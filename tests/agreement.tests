@@ -1,19 +1,25 @@
 // Compares the package with the model, on many small documents.
 import random
-import treesearch { Branch, Confinement, Index, Node, Options }
+import treesearch { Answer, Branch, Confinement, Index, Node, Options }
 import ./model
 
 fn expect_agreement(root: Node, words: [Str], kinds: [Str], options: Options = Options {}) {
   index = Index(root)
   nodes = model.blanked(model.locate(root), options)
-  expected = model.answers(nodes, words, kinds)
-    .sorted_by(answer => (model.spread(answer, words), model.span(nodes, answer, words)))
+  expected = model.answers(nodes, words, kinds, options.headings).sorted_by(
+    answer => (
+      answer.borrowed.size,
+      model.spread(answer, answer.held),
+      model.span(nodes, answer, answer.held),
+    )
+  )
   found = index.search_with(words, kinds, options)
   expect found.map(answer => index.path_to(answer.branch.id)) == expected.map(answer => answer.path)
   for at, answer in expected {
     expect rows_of(found[at].branch, answer.path) == model.pruned(nodes, answer, words)
-    expect found[at].spread == model.spread(answer, words)
-    expect found[at].span == model.span(nodes, answer, words)
+    expect found[at].borrowed == answer.borrowed
+    expect found[at].spread == model.spread(answer, answer.held)
+    expect found[at].span == model.span(nodes, answer, answer.held)
   }
 
   for limit in 0..=expected.size + 1 {
@@ -21,9 +27,10 @@ fn expect_agreement(root: Node, words: [Str], kinds: [Str], options: Options = O
   }
 
   if options == Options {} {
-    expect index.search(words, kinds) == found
+    plain = found.map(full => Answer { branch: full.branch, spread: full.spread, span: full.span })
+    expect index.search(words, kinds) == plain
     for limit in 0..=found.size + 1 {
-      expect index.search(words, kinds, limit) == found.first_items(limit)
+      expect index.search(words, kinds, limit) == plain.first_items(limit)
     }
   }
 }
@@ -119,6 +126,7 @@ fn random_options(edit rng: random.Rng) -> Options {
     skipped: picks(edit rng, kinds, rng.below(2) * rng.below(3)),
     confined: picks(edit rng, vocabulary, rng.below(2) * rng.below(6))
       .map(word => Confinement { word, kinds: picks(edit rng, kinds, rng.below(3)) }),
+    headings: picks(edit rng, kinds, rng.below(5)),
   }
 }
 

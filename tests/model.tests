@@ -1,6 +1,6 @@
 // A slow, plain search that's written from the spec's words. It works on whole paths, and calls
 // nothing of the package's.
-import treesearch { Node, Options }
+import treesearch { Borrowed, Node, Options }
 
 // A token is none if it doesn't count.
 pub data Located { path: List<Size>, kind: Text, label: Text, tokens: List<Text?> }
@@ -36,11 +36,16 @@ fn counts(word: Str, around: [Text], options: Options) -> Bool {
 fn Located.has(self, word: Str) -> Bool { @tokens.any(token => token == word) }
 
 // `matching` has the nodes with a query word that are left once the answering descendants are set
-// aside.
-pub data Expected { path: List<Size>, matching: List<Located> }
+// aside, and `held` has their query words.
+pub data Expected {
+  path: List<Size>,
+  matching: List<Located>,
+  held: List<Text>,
+  borrowed: List<Borrowed>,
+}
 
 // Returns the answers in document order.
-pub fn answers(nodes: [Located], words: [Str], kinds: [Str]) -> List<Expected> {
+pub fn answers(nodes: [Located], words: [Str], kinds: [Str], headings: [Text]) -> List<Expected> {
   var found = List<Expected>()
   if words.is_empty() { return found }
 
@@ -51,13 +56,33 @@ pub fn answers(nodes: [Located], words: [Str], kinds: [Str]) -> List<Expected> {
         and not below.any(answer => is_within(node.path, answer.path))
     )
 
-    if kinds.has(candidate.kind) and words.all(word => left.any(node => node.has(word))) {
+    held: List<Text> = words.filter(word => left.any(node => node.has(word))).map(word => "{word}")
+    lacking = Set.of(words).keys().filter(word => not held.has(word))
+    borrowed = lacking
+      .filter_map(word => loan(nodes, candidate.path, word, headings))
+      .sorted_by(lent => (lent.id, lent.position))
+    if kinds.has(candidate.kind) and not held.is_empty() and borrowed.size == lacking.size {
       matching = left.filter(node => words.any(word => node.has(word)))
-      found.insert(0, Expected { path: candidate.path, matching })
+      found.insert(0, Expected { path: candidate.path, matching, held, borrowed })
     }
   }
 
   found
+}
+
+// Climbs from a node until a heading has the word.
+fn loan(nodes: [Located], path: [Size], word: Str, headings: [Text]) -> Borrowed? {
+  for id, node in reverse nodes {
+    if node.path == path or not is_within(path, node.path) or not headings.has(node.kind) {
+      continue
+    }
+
+    if node.tokens.find_where(token => token == word) is some(position) {
+      return Borrowed { word, position, id, kind: node.kind, label: node.label }
+    }
+  }
+
+  none
 }
 
 // What a pruned tree shows of one node. Each match is a word and its position among the tokens.

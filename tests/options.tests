@@ -1,5 +1,5 @@
 // Worked examples of a search's options.
-import treesearch { Confinement, Index, Node, Options }
+import treesearch { Borrowed, Confinement, Index, Node, Options }
 
 fn node(kind: Str, text: Str, take children: List<Node> = []) -> Node {
   Node { kind, label: text, tokens: text.words().map(word => "{word}"), children }
@@ -25,7 +25,8 @@ fn shop() -> Index {
   ]))
 }
 
-// Writes each answer as its id, and then its spread and span.
+// Writes each answer as its id, its spread and span, and each borrowed word as
+// word@heading:position.
 fn found(
   index: Index,
   query: Str,
@@ -33,8 +34,10 @@ fn found(
   options: Options,
   limit: Size? = none,
 ) -> List<Text> {
-  index.search_with(query.words().list(), kinds.words().list(), options, limit)
-    .map(answer => "{answer.branch.id} ({answer.spread}, {answer.span})")
+  index.search_with(query.words().list(), kinds.words().list(), options, limit).map(answer => {
+    loans = answer.borrowed.map(loan => " {loan.word}@{loan.id}:{loan.position}").join("")
+    "{answer.branch.id} ({answer.spread}, {answer.span}){loans}"
+  })
 }
 
 fn red_wool(options: Options) -> List<Text> { found(shop(), "red wool", "product", options) }
@@ -96,4 +99,45 @@ test "an occurrence that doesn't count is no match, but lengthens a span" {
     Index(node("item", "", [node("colour", "red"), node("review", "red"), node("note", "wool")]))
   options = each(Options { skipped: ["review"] }, Options { confined: [confine("red", "colour")] })
   expect found(index, "red wool", "item", options) == ["0 (2, 3)"]
+}
+
+test "answers that borrow fewer words come first, and only their own words are measured" {
+  options = Options { skipped: ["review"], headings: ["aisle"] }
+  all: List<Text> = ["13 (0, 5)", "3 (2, 6) coats@2:1", "11 (0, 1) wool@2:0 coats@2:1"]
+  expect found(shop(), "red wool coats", "product", options) == all
+  limit = each(0..=4)
+  expect found(shop(), "red wool coats", "product", options, limit) == all.first_items(limit)
+}
+
+test "an answer needs a match of its own, and one that borrows is set aside" {
+  expect found(shop(), "women coats", "aisle product", Options { headings: ["dept", "aisle"] })
+    == ["2 (0, 1) women@1:0", "13 (0, 1) women@1:0"]
+}
+
+test "a heading lends to any number of answers, and may answer too" {
+  options = Options { headings: ["aisle"] }
+  expect found(shop(), "wool coats", "aisle product", options)
+    == ["2 (0, 2)", "13 (0, 4)", "3 (0, 1) coats@2:1", "7 (0, 1) coats@2:1"]
+
+  answers = shop().search_with(["wool", "coats"], ["aisle", "product"], options)
+  expect answers[0].branch.children.is_empty()
+  expect answers[2].borrowed
+    == [Borrowed { word: "coats", position: 1, id: 2, kind: "aisle", label: "wool coats" }]
+}
+
+test "a heading only lends the words that count in it" {
+  options = Options { headings: ["aisle"] }
+  expect found(shop(), "red coats", "aisle product", options)
+    == ["13 (0, 5)", "3 (0, 1) coats@2:1", "7 (0, 1) coats@2:1", "11 (0, 1) coats@2:1"]
+
+  confined = Options { ..options, confined: [confine("coats", "product")] }
+  expect found(shop(), "red coats", "aisle product", confined) == ["13 (0, 5)"]
+}
+
+test "a word comes from the nearest heading above, and not from a heading's children" {
+  inner = node("section", "x a a", [node("title", "b d"), node("para", "c")])
+  index = Index(node("section", "a b a", [inner]))
+  options = Options { headings: ["section", "title"] }
+  expect found(index, each("c a b", "c a b a"), "para", options) == ["3 (0, 1) b@0:1 a@1:1"]
+  expect found(index, "c d", "para", options) == []
 }
