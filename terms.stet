@@ -69,7 +69,7 @@ pub spec fn Search.ranks_after(self, top: Int, answers: [Answer]) -> Bool {
 // The same, where the number of words that it borrows comes first.
 pub spec fn Search.ranks_after_full(self, top: Int, answers: [FullAnswer]) -> Bool {
   any rank: (Size, Size, Size, NodeId) {
-    rank.3 == top and @is_full_rank(rank) and ranking.all_beat(answers, rank)
+    rank.3 == top and @is_full_rank(rank) and every answer in answers { answer.rank() < rank }
   }
 }
 
@@ -202,5 +202,9 @@ pub spec fn Search.stays_in_scope(self, answer: FullAnswer) -> Bool {
 }
 
 spec fn has_answer_at(answers: [Answer], id: Int) -> Bool {
+  any answer in answers { answer.branch.id == id }
+}
+
+spec fn has_full_answer_at(answers: [FullAnswer], id: Int) -> Bool {
   any answer in answers { answer.branch.id == id }
 }

@@ -10,8 +10,8 @@ import ./engine/closeness
 import ./engine/distance { are_close }
 import ./engine/lending { Lenders, offers_among }
 import ./engine/postings { Hit, Postings, are_distinct, are_in_order }
-import ./engine/pruning { is_cut_from }
-import ./engine/ranking { best_answers }
+import ./engine/pruning { is_cut_from, prune }
+import ./engine/ranking { Ranked, best_of, borrowed_by }
 import ./engine/scope { hits_that_count }
 import ./engine/tree { Tree, flatten, most_tokens, too_many_tokens }
 
@@ -146,11 +146,11 @@ pub fn Index.search(self, words: [Str], kinds: [Str], limit: Size? = none) -> Li
   claim never panics
   claim terminates
 
-  found = @search_with(words, kinds, Options {}, limit)
+  found = @shortlist(words, kinds, Options {}, limit)
   var answers = List<Answer>()
-  answers.reserve(found.size)
-  for FullAnswer { branch, spread, span, borrowed: _ } in take found {
-    answers.push(Answer { branch, spread, span })
+  for entry in found.best {
+    branch = prune(@tree, found.choices[entry.at], found.words)
+    answers.push(Answer { branch, spread: entry.spread, span: entry.span })
   }
 
   answers
@@ -180,7 +180,7 @@ pub fn Index.search_with(
   // Only the nodes that qualify are returned, and one is only left out if the limit is reached.
   claim every answer in result { search.qualifies(answer.branch.id) }
   claim every id in 0..@tree.nodes.size {
-    if search.qualifies(id) and not ranking.has_answer_at(result, id) { limit == result.size }
+    if search.qualifies(id) and not has_full_answer_at(result, id) { limit == result.size }
   }
 
   // Each shows just the matches that are left to it, even if the limit drops its descendants.
@@ -202,7 +202,7 @@ pub fn Index.search_with(
   // A limit keeps the best.
   claim if limit is some(most) { result.size <= most }
   claim every id in 0..@tree.nodes.size {
-    if search.qualifies(id) and not ranking.has_answer_at(result, id) {
+    if search.qualifies(id) and not has_full_answer_at(result, id) {
       search.ranks_after_full(id, result)
     }
   }
@@ -210,23 +210,29 @@ pub fn Index.search_with(
   claim never panics
   claim terminates
 
-  if words.is_empty() { return [] }
-
-  distinct_words = Set.of(words).keys()
-  query = @query(distinct_words, kinds, options)
-  choices = choose(@tree, query)
-  proof choices_qualify(search, distinct_words, query, choices)
-  prove every choice in choices { ranking.is_complete(@tree, choice, distinct_words.size) } by {
-    choice_is_complete(search, distinct_words, query, choices, choice)
+  found = @shortlist(words, kinds, options, limit)
+  var answers = List<FullAnswer>()
+  for entry in found.best {
+    choice = found.choices[entry.at]
+    branch = prune(@tree, choice, found.words)
+    borrowed = borrowed_by(@tree, found.query.lenders, choice, found.words)
+    answers.push(FullAnswer { branch, spread: entry.spread, span: entry.span, borrowed })
   }
 
-  answers = best_answers(@tree, query.lenders, choices, distinct_words, limit)
-
-  proof ranks_by_word(search, query.lenders, distinct_words, choices, answers)
-  proof dropped_by_word(search, distinct_words, choices, answers)
-  proof shown_by_word(search, query.lenders, distinct_words, choices, answers)
-
   answers
+}
+
+// The nodes that answer, and the best of them in order. `words` has each query word once.
+type Shortlist { words: List<Str>, query: Query, choices: List<Choice>, best: List<Ranked> }
+
+fn Index.shortlist(self, words: [Str], kinds: [Str], options: Options, limit: Size?) -> Shortlist {
+  from words
+
+  distinct = Set.of(words).keys()
+  query = @query(distinct, kinds, options)
+  choices = choose(@tree, query)
+  best = best_of(@tree, choices, distinct.size, limit)
+  Shortlist { words: distinct, query, choices, best }
 }
 
 fn Index.query(self, words: [Str], kinds: [Str], options: Options) -> Query {

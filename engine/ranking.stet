@@ -1,10 +1,10 @@
-// Puts the nodes that answer in order, and prunes the best of them.
+// Puts the nodes that answer in order, and keeps the best of them.
 import ./choosing { Choice, are_last_first }
 import ./closeness
 import ./lending { Lenders }
 import ./paths { are_under }
 import ./postings { Hit, has_word, lacking_count }
-import ./pruning { Branch, has_hit, is_cut_from, prune }
+import ./pruning { Branch }
 import ./tree { NodeId, Tree }
 
 pub data Answer {
@@ -32,63 +32,39 @@ pub data FullAnswer {
 pub data Borrowed { word: Text, position: Size, id: NodeId, kind: Text, label: Text }
 
 // `at` is a choice's index. Its tree isn't built yet, since it may be past the limit.
-type Ranked { borrow_count: Size, spread: Size, span: Size, node: NodeId, at: Size }
+pub data Ranked { borrow_count: Size, spread: Size, span: Size, node: NodeId, at: Size }
 
-pub fn best_answers(
-  tree: Tree,
-  lenders: Lenders,
-  choices: [Choice],
-  words: [Str],
-  limit: Size?,
-) -> List<FullAnswer> {
+pub fn best_of(tree: Tree, choices: [Choice], word_count: Size, limit: Size?) -> List<Ranked> {
   proved require are_last_first(choices)
-  proved require every choice in choices { is_complete(tree, choice, words.size) }
-  proved require lenders.are_in(tree)
-  proved require every choice in choices { can_borrow(lenders, choice, words.size) }
+  proved require every choice in choices { is_complete(tree, choice, word_count) }
   claim result.size == min(limit else choices.size, choices.size)
-  claim every answer in result {
-    any choice in choices { is_answer_for(tree, lenders, words, choice, answer) }
+  claim every entry in result {
+    entry.at < choices.size and is_rank_of(tree, choices[entry.at], entry.rank())
   }
 
-  claim every choice in choices { has_answer_at(result, choice.node) or limit == result.size }
+  claim every choice in choices { has_entry_at(result, choice.node) or limit == result.size }
   claim every choice in choices {
-    has_answer_at(result, choice.node) or ranks_after(tree, choice, words.size, result)
+    has_entry_at(result, choice.node) or ranks_after(tree, choice, result)
   }
 
-  claim every j in 0..result.size {
-    every i in 0..j {
-      result[i].branch.id != result[j].branch.id and result[i].rank() < result[j].rank()
-    }
-  }
+  claim are_sorted(result)
 
-  var ranking = ranked(tree, choices, words.size)
+  var ranking = ranked(tree, choices, word_count)
   spec whole = ranking
   if limit is some(most) { ranking.truncate(most) }
 
-  var answers = List<FullAnswer>()
-  for place, entry in ranking {
-    invariant answers.size == place
-
-    answers.push(FullAnswer {
-      branch: prune(tree, choices[entry.at], words),
-      spread: entry.spread,
-      span: entry.span,
-      borrowed: borrowed_by(tree, lenders, choices[entry.at], words),
-    })
-  }
-
   prove every place, entry in whole {
-    if place < answers.size {
-      answers[place].branch.id == entry.node
+    if place < ranking.size {
+      has_entry_at(ranking, entry.node)
     } else {
-      all_beat(answers, entry.rank())
+      all_beat(ranking, entry.rank())
     }
   }
 
-  answers
+  ranking
 }
 
-fn borrowed_by(tree: Tree, lenders: Lenders, choice: Choice, words: [Str]) -> List<Borrowed> {
+pub fn borrowed_by(tree: Tree, lenders: Lenders, choice: Choice, words: [Str]) -> List<Borrowed> {
   proved require every hit in choice.hits { hit.word < words.size }
   proved require can_borrow(lenders, choice, words.size) and lenders.are_in(tree)
   claim result.size == choice.borrow_count and lists_loans(tree, lenders, words, choice, result)
@@ -109,24 +85,19 @@ fn ranked(tree: Tree, choices: [Choice], word_count: Size) -> List<Ranked> {
   proved require every choice in choices { is_complete(tree, choice, word_count) }
   claim result.size == choices.size
   claim every entry in result {
-    entry.at < choices.size and is_rank_of(tree, choices[entry.at], word_count, entry.rank())
+    entry.at < choices.size and is_rank_of(tree, choices[entry.at], entry.rank())
   }
 
   claim every at in 0..choices.size {
     any entry in result { entry.at == at }
   }
 
-  claim every j in 0..result.size {
-    every i in 0..j {
-      result[i].node != result[j].node and result[i].rank() < result[j].rank()
-    }
-  }
+  claim are_sorted(result)
 
   var ranking = List<Ranked>()
   for at, choice in choices {
-    invariant ranking.size == at and every i, entry in ranking {
-      entry.at == i and is_rank_of(tree, choices[i], word_count, entry.rank())
-    }
+    invariant ranking.size == at
+      and every i, entry in ranking { entry.at == i and is_rank_of(tree, choices[i], entry.rank()) }
 
     spread = closeness.spread(tree, choice, word_count)
     span = closeness.span(tree, choice.hits, word_count)
@@ -137,7 +108,7 @@ fn ranked(tree: Tree, choices: [Choice], word_count: Size) -> List<Ranked> {
   ranking
 }
 
-fn Ranked.rank(self) -> (Size, Size, Size, NodeId) { (@borrow_count, @spread, @span, @node) }
+pub fn Ranked.rank(self) -> (Size, Size, Size, NodeId) { (@borrow_count, @spread, @span, @node) }
 
 pub spec fn Answer.rank(self) -> (Int, Int, Int) { (@spread, @span, @branch.id) }
 
@@ -158,12 +129,7 @@ pub spec fn is_complete(tree: Tree, choice: Choice, word_count: Int) -> Bool {
     and closeness.are_in_reading_order(tree, choice.hits)
 }
 
-pub spec fn is_rank_of(
-  tree: Tree,
-  choice: Choice,
-  word_count: Int,
-  rank: (Int, Int, Int, Int),
-) -> Bool {
+pub spec fn is_rank_of(tree: Tree, choice: Choice, rank: (Int, Int, Int, Int)) -> Bool {
   (borrow_count, spread, span, node) = rank
   node == choice.node
     and borrow_count == choice.borrow_count
@@ -171,43 +137,26 @@ pub spec fn is_rank_of(
     and closeness.is_span(tree, choice.hits, span)
 }
 
-pub spec fn ranks_after(
-  tree: Tree,
-  choice: Choice,
-  word_count: Int,
-  answers: [FullAnswer],
-) -> Bool {
-  any rank: (Size, Size, Size, NodeId) {
-    is_rank_of(tree, choice, word_count, rank) and all_beat(answers, rank)
+pub spec fn are_sorted(entries: [Ranked]) -> Bool {
+  every j in 0..entries.size {
+    every i in 0..j {
+      entries[i].node != entries[j].node and entries[i].rank() < entries[j].rank()
+    }
   }
 }
 
-pub spec fn all_beat(answers: [FullAnswer], rank: (Int, Int, Int, Int)) -> Bool {
-  every answer in answers { answer.rank() < rank }
+pub spec fn ranks_after(tree: Tree, choice: Choice, entries: [Ranked]) -> Bool {
+  any rank: (Size, Size, Size, NodeId) {
+    is_rank_of(tree, choice, rank) and all_beat(entries, rank)
+  }
 }
 
-pub spec fn has_answer_at(answers: [FullAnswer], id: Int) -> Bool {
-  any answer in answers { answer.branch.id == id }
+pub spec fn all_beat(entries: [Ranked], rank: (Int, Int, Int, Int)) -> Bool {
+  every entry in entries { entry.rank() < rank }
 }
 
-pub spec fn is_answer_for(
-  tree: Tree,
-  lenders: Lenders,
-  words: [Str],
-  choice: Choice,
-  answer: FullAnswer,
-) -> Bool {
-  is_rank_of(tree, choice, words.size, answer.rank())
-    and is_cut_from(tree, answer.branch)
-    and lists_loans(tree, lenders, words, choice, answer.borrowed)
-    and every id: NodeId {
-      every position: Size {
-        every word: Text {
-          answer.branch.shows_at(id, position, word)
-            == has_hit(choice.hits, words, id, position, word)
-        }
-      }
-    }
+pub spec fn has_entry_at(entries: [Ranked], id: Int) -> Bool {
+  any entry in entries { entry.node == id }
 }
 
 pub spec fn lists_loans(

@@ -13,56 +13,27 @@ proof fn choice_is_complete(
   claim ranking.is_complete(search.index.tree, choice, distinct.size)
 }
 
-proof fn ranks_by_word(
-  search: Search,
-  lenders: Lenders,
-  distinct: [Str],
-  choices: [Choice],
-  answers: [FullAnswer],
-) {
-  require has_same_words(search, distinct) and are_distinct(distinct)
-  require every choice in choices { has_own_matches(search, distinct, choice) }
-  require every answer in answers {
-    any choice in choices {
-      ranking.is_answer_for(search.index.tree, lenders, distinct, choice, answer)
-    }
-  }
-
-  claim every answer in answers { search.is_full_rank(answer.rank()) }
-
-  prove every answer in answers {
-    every choice in choices {
-      if ranking.is_rank_of(search.index.tree, choice, distinct.size, answer.rank()) {
-        search.is_full_rank(answer.rank())
-      }
-    }
-  } by {
-    same_rank(search, distinct, choice, answer.rank())
+spec fn ranks_after_best(search: Search, top: Int, best: [Ranked]) -> Bool {
+  any rank: (Size, Size, Size, NodeId) {
+    rank.3 == top and search.is_full_rank(rank) and ranking.all_beat(best, rank)
   }
 }
 
 // Why a limit keeps the best: a choice that the engine ranks after the answers does so in the
 // query's terms too.
-proof fn dropped_by_word(
-  search: Search,
-  distinct: [Str],
-  choices: [Choice],
-  answers: [FullAnswer],
-) {
+proof fn dropped_by_word(search: Search, distinct: [Str], choices: [Choice], best: [Ranked]) {
   tree = search.index.tree
 
   require has_same_words(search, distinct) and are_distinct(distinct)
   require every choice in choices { has_own_matches(search, distinct, choice) }
 
   claim every choice in choices {
-    if ranking.ranks_after(tree, choice, distinct.size, answers) {
-      search.ranks_after_full(choice.node, answers)
-    }
+    if ranking.ranks_after(tree, choice, best) { ranks_after_best(search, choice.node, best) }
   }
 
   prove every choice in choices {
     every rank: (Size, Size, Size, NodeId) {
-      if ranking.is_rank_of(tree, choice, distinct.size, rank) { search.is_full_rank(rank) }
+      if ranking.is_rank_of(tree, choice, rank) { search.is_full_rank(rank) }
     }
   } by {
     same_rank(search, distinct, choice, rank)
@@ -72,7 +43,7 @@ proof fn dropped_by_word(
 proof fn same_rank(search: Search, distinct: [Str], choice: Choice, rank: (Int, Int, Int, Int)) {
   require has_same_words(search, distinct) and are_distinct(distinct)
   require has_own_matches(search, distinct, choice)
-  require ranking.is_rank_of(search.index.tree, choice, distinct.size, rank)
+  require ranking.is_rank_of(search.index.tree, choice, rank)
   claim search.is_full_rank(rank)
 
   same_sets(search, distinct, choice)

@@ -96,29 +96,6 @@ proof fn same_nodes_left(search: Search, choices: [Choice], top: Int) {
   }
 }
 
-proof fn shown_by_word(
-  search: Search,
-  lenders: Lenders,
-  distinct: [Str],
-  choices: [Choice],
-  answers: [FullAnswer],
-) {
-  require every choice in choices {
-    search.qualifies(choice.node) and has_own_matches(search, distinct, choice)
-  }
-
-  require every answer in answers {
-    any choice in choices {
-      ranking.is_answer_for(search.index.tree, lenders, distinct, choice, answer)
-    }
-  }
-
-  claim every answer in answers { search.shows_own_matches(answer.branch) }
-  claim every answer in answers { shows_every_word(search, answer.branch) } by {
-    own_matches_have_every_word(search, answer.branch)
-  }
-}
-
 proof fn own_matches_have_every_word(search: Search, branch: Branch) {
   require search.qualifies(branch.id) and search.shows_own_matches(branch)
   claim shows_every_word(search, branch)
