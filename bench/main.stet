@@ -1,6 +1,6 @@
 // Times the package on a catalog of a million nodes, and on a chain that's a million deep.
 import random
-import treesearch { Index, Node }
+import treesearch { Confinement, Index, Node, Options }
 
 // Low-numbered words are far commoner than the rest, as in real text.
 fn random_tokens(edit rng: random.Rng) -> List<Text> {
@@ -48,6 +48,20 @@ fn time_search(index: Index, title: Str, words: [Str], limit: Size? = none) {
   Console.print("  {title}: {answers.size} answers in {Clock.monotonic() - start}")
 }
 
+fn time_options(index: Index, title: Str, words: [Str]) {
+  options = Options {
+    skipped: ["review"],
+    confined: words.map(word => Confinement { word, kinds: ["product"] }),
+    headings: ["product"],
+  }
+
+  start = Clock.monotonic()
+  answers = index.search_with(words, ["product", "detail"], options)
+  Console.print(
+    "  {title}, with every option: {answers.size} answers in {Clock.monotonic() - start}"
+  )
+}
+
 fn main() {
   wide = timed_index("catalog", catalog())
   time_search(wide, "two rare words", ["w9000", "w9001"])
@@ -57,8 +71,12 @@ fn main() {
   time_search(wide, "the same, best ten", ["w0", "w1"], limit: 10)
   many: List<Text> = List.filled_by(1_000, number => "w{number}")
   time_search(wide, "the thousand commonest words", many)
+  time_options(wide, "two rare words", ["w9000", "w9001"])
+  time_options(wide, "the two commonest words", ["w0", "w1"])
+  time_options(wide, "the thousand commonest words", many)
 
   deep = timed_index("chain", chain())
   time_search(deep, "words at its two ends", ["w0", "w2"])
   time_search(deep, "a word at each level", ["w1"])
+  time_options(deep, "that word and the top one", ["w1", "w2"])
 }

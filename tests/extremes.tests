@@ -1,5 +1,5 @@
 // Shapes that generated tests don't reach.
-import treesearch { Index, Node }
+import treesearch { Borrowed, Confinement, Index, Node, Options }
 
 // Returns `depth` nodes, one inside the other, with `bottom` inside the last.
 fn chain(depth: Size, link: Node, take bottom: Node) -> Node {
@@ -66,5 +66,68 @@ test "each of 100,000 nodes is found by its own word" {
   index = Index(Node { kind: "shop", children: items })
   for at, word in words {
     expect index.search([word], ["item"]).map(answer => answer.branch.sibling_index) == [at]
+  }
+}
+
+test "each of a million nested headings can borrow from the top one" {
+  set_time_limit(120s)
+  step = Node { kind: "section", tokens: ["step"] }
+  index = Index(Node { kind: "section", tokens: ["top"], children: [chain(999_999, step, step)] })
+  options = Options {
+    skipped: ["review"],
+    confined: [Confinement { word: "step", kinds: ["section"] }],
+    headings: ["section"],
+  }
+
+  answers = index.search_with(["top", "step"], ["section"], options)
+  top = Borrowed { word: "top", position: 0, id: 0, kind: "section", label: "" }
+  expect answers.size == 1_000_000
+  for at, answer in answers {
+    expect (answer.branch.id, answer.spread, answer.span) == (at + 1, 0, 1)
+      and answer.borrowed == [top]
+  }
+}
+
+// If each sibling looked through those headings, or the aisle's tokens, this would run out of time.
+test "200,000 siblings can borrow from a long heading, past as many that aren't above them" {
+  aisle = Node { kind: "aisle", tokens: ["coats"] }
+  var children: List<Node> = [chain(199_999, aisle, aisle)]
+  children.grow_by(200_000, Node { kind: "item", tokens: ["red"] })
+  index = Index(Node { kind: "aisle", tokens: List.filled(200_000, "coats"), children })
+  answers = index.search_with(["red", "coats"], ["item"], Options { headings: ["aisle"] })
+  coats = Borrowed { word: "coats", position: 0, id: 0, kind: "aisle", label: "" }
+  expect answers.size == 200_000 and answers.all(answer => answer.borrowed == [coats])
+}
+
+// If each node took a pass over the options, this would run out of time.
+test "each option can list 100,000 kinds" {
+  kinds: List<Text> = List.filled_by(100_000, number => "kind{number}")
+  item = Node { kind: "item", tokens: ["red"] }
+  aisles = kinds.map(kind => Node { kind, tokens: ["coats"], children: [item] })
+  options = Options {
+    skipped: kinds.map(kind => "other {kind}"),
+    confined: kinds.map(kind => Confinement { word: "red", kinds: [kind] }),
+    headings: kinds,
+  }
+
+  index = Index(Node { kind: "shop", children: aisles })
+  expect index.search_with(["red", "coats"], ["item"], options).size == 100_000
+}
+
+// If the options made each search read the whole document, this would run out of time.
+test "each of 100,000 nodes is found by its own word, with every option" {
+  words: List<Text> = List.filled_by(100_000, number => "word{number}")
+  items = words.map(word => Node { kind: "item", tokens: [word] })
+  index = Index(Node { kind: "shop", tokens: ["sale"], children: items })
+  for at, word in words {
+    options = Options {
+      skipped: ["review"],
+      confined: [Confinement { word, kinds: ["item"] }],
+      headings: ["shop", "item"],
+    }
+
+    expect index.search_with([word, "sale"], ["item"], options)
+        .map(answer => answer.branch.sibling_index)
+      == [at]
   }
 }
