@@ -151,7 +151,7 @@ pub spec fn Search.shows_own_matches(self, branch: Branch) -> Bool {
 
 // Whether the list is in document order, and has just the words that `top` lacks.
 pub spec fn Search.lists_loans(self, top: Int, borrowed: [Borrowed]) -> Bool {
-  (every loan in borrowed { not @holds(top, loan.word) and @is_nearest_loan(top, loan) })
+  (every loan in borrowed { not @holds(top, loan.word) and @is_true_loan(top, loan) })
     and (every word in @words {
       @holds(top, word) or any loan in borrowed { loan.word == word }
     })
@@ -162,19 +162,20 @@ pub spec fn Search.lists_loans(self, top: Int, borrowed: [Borrowed]) -> Bool {
     }
 }
 
-// Whether a loan describes the nearest heading that lends its word to `top`, and the word's first
-// position there.
-pub spec fn Search.is_nearest_loan(self, top: Int, loan: Borrowed) -> Bool {
-  @lends(top, loan.id, loan.position, loan.word)
+// Whether a loan is from the right place, and has that heading's kind and label.
+pub spec fn Search.is_true_loan(self, top: Int, loan: Borrowed) -> Bool {
+  @lends_first(top, loan.id, loan.position, loan.word)
     and loan.kind == @index.tree.nodes[loan.id].kind
     and loan.label == @index.tree.nodes[loan.id].label
-    and every id: NodeId {
-      every position: Size {
-        if @lends(top, id, position, loan.word) {
-          id < loan.id or (id == loan.id and position >= loan.position)
-        }
-      }
+}
+
+// Whether this is the nearest heading that lends the word to `top`, and its first position there.
+pub spec fn Search.lends_first(self, top: Int, id: Int, position: Int, word: Str) -> Bool {
+  @lends(top, id, position, word) and every other: NodeId {
+    every at: Size {
+      if @lends(top, other, at, word) { other < id or (other == id and at >= position) }
     }
+  }
 }
 
 pub spec fn Search.has_every_word(self, answer: FullAnswer) -> Bool {

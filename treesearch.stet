@@ -3,13 +3,13 @@
 
 pub module
 
-part terms, proofs/search, proofs/ranks
+part terms, proofs/search, proofs/ranks, proofs/loans, proofs/answers
 
 import ./engine/choosing { Choice, Query, choose }
 import ./engine/closeness
 import ./engine/distance { are_close }
 import ./engine/lending { Lenders, offers_among }
-import ./engine/postings { Hit, Postings, are_distinct, are_in_order }
+import ./engine/postings { Hit, Postings, are_distinct, are_in_order, has_word, lacking_count }
 import ./engine/pruning { is_cut_from, prune }
 import ./engine/ranking { Ranked, best_of, borrowed_by }
 import ./engine/scope { hits_that_count }
@@ -148,11 +148,17 @@ pub fn Index.search(self, words: [Str], kinds: [Str], limit: Size? = none) -> Li
 
   found = @shortlist(words, kinds, Options {}, limit)
   var answers = List<Answer>()
-  for entry in found.best {
-    branch = prune(@tree, found.choices[entry.at], found.words)
+  for place, entry in found.best {
+    invariant answers.size == place
+      and every at, answer in answers { is_answer_for(search, found.best[at], answer) }
+
+    choice = found.choices[entry.at]
+    branch = prune(@tree, choice, found.words)
+    proof shown_by_word(search, found.words, choice, branch)
     answers.push(Answer { branch, spread: entry.spread, span: entry.span })
   }
 
+  proof answers_are_right(search, limit, found.best, answers)
   answers
 }
 
@@ -212,32 +218,45 @@ pub fn Index.search_with(
 
   found = @shortlist(words, kinds, options, limit)
   var answers = List<FullAnswer>()
-  for entry in found.best {
+  for place, entry in found.best {
+    invariant answers.size == place
+      and every at, answer in answers { is_full_answer_for(search, found.best[at], answer) }
+
     choice = found.choices[entry.at]
     branch = prune(@tree, choice, found.words)
-    borrowed = borrowed_by(@tree, found.query.lenders, choice, found.words)
+    borrowed = borrowed_by(@tree, found.lenders, choice, found.words)
+    proof shown_by_word(search, found.words, choice, branch)
+    proof borrowed_by_word(search, found.words, found.lenders, choice, borrowed)
     answers.push(FullAnswer { branch, spread: entry.spread, span: entry.span, borrowed })
   }
 
+  proof full_answers_are_right(search, limit, found.best, answers)
   answers
 }
 
 // The nodes that answer, and the best of them in order. `words` has each query word once.
-type Shortlist { words: List<Str>, query: Query, choices: List<Choice>, best: List<Ranked> }
+type Shortlist { words: List<Str>, lenders: Lenders, choices: List<Choice>, best: List<Ranked> }
 
 fn Index.shortlist(self, words: [Str], kinds: [Str], options: Options, limit: Size?) -> Shortlist {
   from words
+  spec search = Search { index: self, words, kinds, options }
+
+  claim result.is_for(search) and are_best(search, limit, result.best)
 
   distinct = Set.of(words).keys()
   query = @query(distinct, kinds, options)
+  proof lent_by_word(search, distinct, query.hits, query.lenders)
   choices = choose(@tree, query)
+  proof choices_qualify(search, distinct, query, choices)
   best = best_of(@tree, choices, distinct.size, limit)
-  Shortlist { words: distinct, query, choices, best }
+  proof ranks_by_word(search, distinct, query.lenders, choices, limit, best)
+  Shortlist { words: distinct, lenders: query.lenders, choices, best }
 }
 
 fn Index.query(self, words: [Str], kinds: [Str], options: Options) -> Query {
   proved require are_distinct(words)
   claim result.word_count == words.size and are_counted_hits(self, words, options, result.hits)
+  claim result.lenders.are_from(@tree, result.hits, options.headings)
   claim every kind: Text { result.kinds.has(kind) == kinds.has(kind) }
 
   hits = hits_that_count(@tree, @postings.hits(words), words, options)

@@ -17,7 +17,7 @@ pub data Choice { node: NodeId, hits: List<Hit>, borrow_count: Size }
 // It walks backward through the document, so that a node's descendants have claimed their hits
 // before the node is judged, and it only visits the paths that lead to hits.
 pub fn choose(tree: Tree, query: Query) -> List<Choice> {
-  proved require are_in_order(query.hits) and query.word_count > 0
+  proved require are_in_order(query.hits)
   proved require every hit in query.hits {
     hit.node < tree.nodes.size and hit.word < query.word_count
   }
@@ -79,10 +79,14 @@ fn judge(
       == (query.hits.has(hit) and is_left_to(tree, choices, hit.node, id))
   }
 
+  proof verdict_by_own_hits(tree, query, choices, id, unclaimed.hits_before(node.end))
   if unclaimed.has_any_before(node.end)
       and count_loans(query, unclaimed, id, node.end) is some(borrow_count)
       and query.kinds.has(node.kind) {
+    spec own = unclaimed.hits_before(node.end)
     choice = Choice { node: id, hits: unclaimed.take_before(node.end), borrow_count }
+    proof same_hits_lack_as_many(own, choice.hits, query.word_count)
+    prove is_sound(tree, query, choices, choice)
     proof earlier_choice_changes_nothing(tree, query, choices, choice)
     choices.push(choice)
   }
@@ -91,8 +95,22 @@ fn judge(
 // Returns how many words a node would have to borrow, or none if one of them isn't lent to it.
 // `end` is the end of its branch.
 fn count_loans(query: Query, unclaimed: Unclaimed, id: NodeId, end: NodeId) -> Size? {
+  spec own = unclaimed.hits_before(end)
+
+  proved require unclaimed.word_count() == query.word_count
+  claim (result is not none) == every word in 0..query.word_count {
+    has_word(own, word) or query.lenders.lend_word(id, word)
+  }
+
+  claim if result is some(loans) { loans == lacking_count(own, query.word_count) }
+
   var count = 0
   for word in 0..query.word_count {
+    invariant count == lacking_count(own, word)
+    invariant every earlier in 0..word {
+      has_word(own, earlier) or query.lenders.lend_word(id, earlier)
+    }
+
     if unclaimed.has_word_before(word, end) { continue }
     if query.lenders.loan_to(id, word) is none { return none }
     count += 1
@@ -187,4 +205,27 @@ proof fn earlier_choice_changes_nothing(tree: Tree, query: Query, choices: [Choi
       is_sound(tree, query, choices + [new], choice)
     }
   }
+}
+
+proof fn verdict_by_own_hits(tree: Tree, query: Query, choices: [Choice], id: NodeId, own: [Hit]) {
+  require id < tree.nodes.size
+  require every hit: Hit {
+    own.has(hit) == (query.hits.has(hit) and is_left_to(tree, choices, hit.node, id))
+  }
+
+  claim qualifies(tree, query, choices, id)
+    == (query.kinds.has(tree.nodes[id].kind)
+      and own.size > 0
+      and every word in 0..query.word_count {
+        has_word(own, word) or query.lenders.lend_word(id, word)
+      })
+
+  prove own.size == 0 or own.has(own[0])
+}
+
+proof fn same_hits_lack_as_many(a: [Hit], b: [Hit], word_count: Int) {
+  require every hit: Hit { a.has(hit) == b.has(hit) }
+  claim lacking_count(a, word_count) == lacking_count(b, word_count)
+
+  prove every word in 0..word_count { has_word(a, word) == has_word(b, word) }
 }

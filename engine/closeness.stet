@@ -35,9 +35,17 @@ pub fn spread(tree: Tree, choice: Choice, word_count: Size) -> Size {
 
     invariant every width in around_node { width <= 2 * stops.size }
 
-    if holders.is_empty() { continue }
+    proof holders_have_the_hits(tree, choice, stops, word, holders)
+    if holders.is_empty() {
+      prove every i in 0..stops.size {
+        are_widths(layout, i, word + 1, around_node[i], around_edge[i])
+      } by {
+        widths_stay(layout, i, word, around_node[i], around_edge[i])
+      }
 
-    proof word_has_holders(tree, choice, stops, word, holders)
+      continue
+    }
+
     distances = distances_to(holders, parents)
     proof distances_in_edges(tree, choice, stops, parents, word, holders, distances)
     for at, distance in distances {

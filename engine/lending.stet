@@ -1,4 +1,6 @@
 // Finds which heading lends a word to a node, without climbing from that node.
+part proofs/lending
+
 import ./postings { Hit, are_in_order, has_word, lacking_count }
 import ./tree { NodeId, Tree }
 
@@ -54,6 +56,19 @@ pub spec fn Lenders.are_for(self, tree: Tree, offers: [Hit]) -> Bool {
     }
 }
 
+pub spec fn Lenders.are_from(self, tree: Tree, hits: [Hit], headings: [Text]) -> Bool {
+  any offers: List<Hit> {
+    are_offers(tree, hits, headings, offers) and @are_for(tree, offers)
+  }
+}
+
+pub spec fn are_offers(tree: Tree, hits: [Hit], headings: [Text], offers: [Hit]) -> Bool {
+  every hit: Hit {
+    offers.has(hit)
+      == (hits.has(hit) and tree.nodes.get(hit.node) is some(node) and headings.has(node.kind))
+  }
+}
+
 pub spec fn Lenders.are_in(self, tree: Tree) -> Bool {
   every node: NodeId {
     every hit: Hit {
@@ -65,10 +80,7 @@ pub spec fn Lenders.are_in(self, tree: Tree) -> Bool {
 // Returns the hits that are in headings.
 pub fn offers_among(tree: Tree, hits: [Hit], headings: [Text]) -> List<Hit> {
   proved require are_in_order(hits) and every hit in hits { hit.node < tree.nodes.size }
-  claim are_in_order(result)
-  claim every hit: Hit {
-    result.has(hit) == (hits.has(hit) and headings.has(tree.nodes[hit.node].kind))
-  }
+  claim are_in_order(result) and are_offers(tree, hits, headings, result)
 
   if headings.is_empty() { return [] }
 
@@ -81,29 +93,70 @@ pub fn Lenders.new(tree: Tree, offers: [Hit], word_count: Size) -> Lenders {
   proved require every offer in offers { offer.node < tree.nodes.size and offer.word < word_count }
   claim result.are_for(tree, offers)
 
-  var by_word = List.filled(word_count, List<Hit>())
-  for offer in offers { by_word[offer.word].push(offer) }
-  Lenders { by_word: by_word.map(own => stretches_of(tree, own)) }
+  var by_word = List<List<Stretch>>()
+  for word, own in grouped_by_word(offers, word_count) {
+    invariant by_word.size == word
+      and every earlier, stretches in by_word { serve_word(tree, offers, earlier, stretches) }
+
+    stretches = stretches_of(tree, own)
+    proof own_offers_suffice(tree, offers, word, own, stretches)
+    by_word.push(stretches)
+  }
+
+  Lenders { by_word }
+}
+
+fn grouped_by_word(hits: [Hit], word_count: Size) -> List<List<Hit>> {
+  proved require are_in_order(hits) and every hit in hits { hit.word < word_count }
+  claim result.size == word_count and every word, own in result { are_those_of(hits, word, own) }
+
+  var groups = List.filled(word_count, List<Hit>())
+  for done, hit in hits {
+    invariant groups.size == word_count
+      and every word, own in groups { are_those_of(hits[..done], word, own) }
+
+    groups[hit.word].push(hit)
+  }
+
+  groups
 }
 
 // Takes the offers of one word. The best one only changes where a heading's branch starts or ends,
 // so it jumps from each of those places to the next.
 fn stretches_of(tree: Tree, offers: [Hit]) -> List<Stretch> {
+  proved require are_in_order(offers) and every offer in offers { offer.node < tree.nodes.size }
+  claim serve_until(tree, offers, result, tree.nodes.size)
+
   // `open` has the first offer of each heading above the node `at`, with the nearest on top. One
   // whose branch has ended is only dropped once it's on top.
   var stretches = List<Stretch>(), open = List<Hit>(), unread = 0, at = 0
   while at < tree.nodes.size {
+    invariant 0 <= at <= tree.nodes.size and serve_until(tree, offers, stretches, at)
+    invariant are_open(tree, offers, unread, open, at)
+    decreases tree.nodes.size - at
+
     while offers.get(unread) is some(offer) and offer.node < at {
+      invariant are_open(tree, offers, unread, open, at)
+
       if open.last()?.node != offer.node { open.push(offer) }
       unread += 1
     }
 
-    while open.last() is some(top) and tree.nodes[top.node].end <= at { _ = open.pop() }
+    while open.last() is some(top) and tree.nodes[top.node].end <= at {
+      invariant are_open(tree, offers, unread, open, at)
+
+      _ = open.pop()
+    }
 
     var end = if offers.get(unread) is some(next) { next.node + 1 } else { tree.nodes.size }
     if open.last() is some(loan) {
       end = min(end, tree.nodes[loan.node].end)
-      stretches.push(Stretch { start: at, end, loan })
+      stretch = Stretch { start: at, end, loan }
+      proof top_is_best(tree, offers, unread, open, stretch)
+      proof stretch_serves(tree, offers, stretches, stretch)
+      stretches.push(stretch)
+    } else {
+      proof nothing_is_offered(tree, offers, unread, stretches, at, end)
     }
 
     at = end
@@ -129,10 +182,25 @@ pub fn Lenders.loans_to(self, node: NodeId, hits: [Hit], word_count: Size) -> Li
   claim @are_loans(node, hits, word_count, result)
 
   var is_held = List.filled(word_count, false)
-  for hit in hits { is_held[hit.word] = true }
+  for done, hit in hits {
+    invariant is_held.size == word_count
+      and every word, held in is_held { held == has_word(hits[..done], word) }
+
+    is_held[hit.word] = true
+  }
 
   var loans = List<Hit>()
   for word in 0..word_count {
+    invariant loans.size == lacking_count(hits, word)
+    invariant every loan in loans {
+      loan.word < word and not has_word(hits, loan.word) and @lend(node, loan)
+    }
+
+    invariant every earlier in 0..word { has_word(hits, earlier) or has_word(loans, earlier) }
+    invariant every j in 0..loans.size {
+      every i in 0..j { loans[i].word != loans[j].word }
+    }
+
     if is_held[word] { continue }
     loans.push(@loan_to(node, word) else panic("an answer is lent each word that it lacks"))
   }

@@ -37,17 +37,7 @@ pub data Ranked { borrow_count: Size, spread: Size, span: Size, node: NodeId, at
 pub fn best_of(tree: Tree, choices: [Choice], word_count: Size, limit: Size?) -> List<Ranked> {
   proved require are_last_first(choices)
   proved require every choice in choices { is_complete(tree, choice, word_count) }
-  claim result.size == min(limit else choices.size, choices.size)
-  claim every entry in result {
-    entry.at < choices.size and is_rank_of(tree, choices[entry.at], entry.rank())
-  }
-
-  claim every choice in choices { has_entry_at(result, choice.node) or limit == result.size }
-  claim every choice in choices {
-    has_entry_at(result, choice.node) or ranks_after(tree, choice, result)
-  }
-
-  claim are_sorted(result)
+  claim are_best_of(tree, choices, limit, result)
 
   var ranking = ranked(tree, choices, word_count)
   spec whole = ranking
@@ -69,7 +59,10 @@ pub fn borrowed_by(tree: Tree, lenders: Lenders, choice: Choice, words: [Str]) -
   proved require can_borrow(lenders, choice, words.size) and lenders.are_in(tree)
   claim result.size == choice.borrow_count and lists_loans(tree, lenders, words, choice, result)
 
-  if choice.borrow_count == 0 { return [] }
+  if choice.borrow_count == 0 {
+    proof no_loans_are_listed(tree, lenders, words, choice, [])
+    return []
+  }
 
   lenders.loans_to(choice.node, choice.hits, words.size).map(loan => Borrowed {
     word: words[loan.word],
@@ -137,6 +130,19 @@ pub spec fn is_rank_of(tree: Tree, choice: Choice, rank: (Int, Int, Int, Int)) -
     and closeness.is_span(tree, choice.hits, span)
 }
 
+// Whether the entries are in order, and a choice is only left out because the limit is taken up by
+// better ones.
+pub spec fn are_best_of(tree: Tree, choices: [Choice], limit: Size?, best: [Ranked]) -> Bool {
+  best.size == min(limit else choices.size, choices.size)
+    and are_sorted(best)
+    and (every entry in best {
+      entry.at < choices.size and is_rank_of(tree, choices[entry.at], entry.rank())
+    })
+    and every choice in choices {
+      has_entry_at(best, choice.node) or (limit == best.size and ranks_after(tree, choice, best))
+    }
+}
+
 pub spec fn are_sorted(entries: [Ranked]) -> Bool {
   every j in 0..entries.size {
     every i in 0..j {
@@ -182,4 +188,19 @@ pub spec fn describe(tree: Tree, words: [Str], borrowed: [Borrowed], loans: [Hit
       and shown.kind == heading.kind
       and shown.label == heading.label
   }
+}
+
+proof fn no_loans_are_listed(
+  tree: Tree,
+  lenders: Lenders,
+  words: [Str],
+  choice: Choice,
+  loans: [Hit],
+) {
+  require lacking_count(choice.hits, words.size) == 0 and loans.size == 0
+  claim lists_loans(tree, lenders, words, choice, [])
+
+  prove every word in 0..words.size { has_word(choice.hits, word) }
+  prove lenders.are_loans(choice.node, choice.hits, words.size, loans)
+    and describe(tree, words, [], loans)
 }

@@ -1,7 +1,9 @@
 // Decides which occurrences of a query's words count.
-import ./paths { leads_to_hit, walk_back }
+part proofs/scope
+
+import ./paths { Stop, are_stops_of, leads_to_hit, walk_back }
 import ./postings { Hit, are_distinct, are_in_order }
-import ./tree { NodeId, Tree }
+import ./tree { FlatNode, NodeId, Tree }
 
 // Where a search's words count, and which nodes lend them.
 pub data Options {
@@ -28,11 +30,24 @@ pub spec fn is_inside(tree: Tree, node: Int, kinds: [Text]) -> Bool {
 pub spec fn counts(tree: Tree, options: Options, node: Int, word: Str) -> Bool {
   not is_inside(tree, node, options.skipped)
     and (not is_confined(options.confined, word)
-      or any rule in options.confined { rule.word == word and is_inside(tree, node, rule.kinds) })
+      or is_inside(tree, node, kinds_for(options.confined, word)))
 }
 
 pub spec fn is_confined(rules: [Confinement], word: Str) -> Bool {
   any rule in rules { rule.word == word }
+}
+
+// All the kinds that a word is confined to.
+pub spec fn kinds_for(rules: [Confinement], word: Str) -> [Text] {
+  opaque
+
+  claim every kind: Text { result.has(kind) == confine_to(rules, word, kind) }
+
+  rules.filter(rule => rule.word == word).flat_map(rule => rule.kinds)
+}
+
+pub spec fn confine_to(rules: [Confinement], word: Str, kind: Str) -> Bool {
+  any rule in rules { rule.word == word and rule.kinds.has(kind) }
 }
 
 // Returns the hits that count. It only visits the paths that lead to the hits.
@@ -51,39 +66,138 @@ pub fn hits_that_count(
 
   if options.skipped.is_empty() and options.confined.is_empty() { return hits }
 
-  skipped = Set.of(options.skipped)
-  (is_free, admitted_by) = tabulate(options.confined, words)
-
-  // The walk is in document order, so it's inside a branch until it reaches that branch's end.
-  var skipped_until = 0, admitted_until = List.filled(words.size, 0)
-  var kept = List<Hit>()
-  for stop in reverse walk_back(tree, 0, hits) {
-    node = tree.nodes[stop.node]
-    if skipped.has(node.kind) { skipped_until = max(skipped_until, node.end) }
-    if admitted_by.get(node.kind) is some(admitted) {
-      for word in admitted { admitted_until[word] = max(admitted_until[word], node.end) }
+  var kept = List<Hit>(), scope = Scope(words, options)
+  stops = walk_back(tree, 0, hits)
+  for at, stop in reverse stops {
+    invariant scope.rules.are_for(words, options)
+      and scope.has_entered(tree, words, options, stops, at)
+    invariant are_in_order(kept) and every hit: Hit {
+      kept.has(hit)
+        == (hits.has(hit)
+          and hit.node <= reached(stops, at)
+          and counts(tree, options, hit.node, words[hit.word]))
     }
 
-    if stop.node < skipped_until { continue }
-
-    for hit in stop.hits {
-      if is_free[hit.word] or stop.node < admitted_until[hit.word] { kept.push(hit) }
-    }
+    proof no_hit_is_passed(tree, hits, stops, at)
+    spec before = scope
+    scope.enter(tree.nodes[stop.node])
+    proof entering_keeps_track(tree, words, options, stops, at, before, scope)
+    proof scope_says_what_counts(tree, words, options, hits, stops, at, scope)
+    scope.keep(stop.hits, edit kept)
   }
 
+  proof no_hit_is_passed(tree, hits, stops, -1)
   kept
 }
 
-// Returns which of the words aren't confined, and which are confined to each kind. That lets a node
-// be judged by one lookup, however long the rules are.
-fn tabulate(rules: [Confinement], words: [Str]) -> (List<Bool>, Map<Text, Set<Size>>) {
-  numbers = Set.of(words)
-  var is_free = List.filled(words.size, true), admitted_by = Map<Text, Set<Size>>()
-  for rule in rules {
-    word = numbers.position(rule.word) else continue
+// The options, as tables that judge a node by two lookups, however long their lists are.
+type Rules {
+  skipped: Set<Text>,
+  // Whether each word isn't confined.
+  is_free: List<Bool>,
+  // The words that are confined to each kind.
+  admitted: Map<Text, Set<Size>>,
+}
+
+fn Rules.new(words: [Str], options: Options) -> Rules {
+  proved require are_distinct(words)
+  claim result.are_for(words, options)
+
+  numbers = numbers_of(words)
+  var is_free = List.filled(words.size, true), admitted = Map<Text, Set<Size>>()
+  for done, rule in options.confined {
+    invariant are_tables_of(options.confined[..done], words, is_free, admitted)
+
+    word = numbers.get(rule.word) else continue
     is_free[word] = false
-    for kind in rule.kinds { admitted_by.get_or_insert(kind, Set()).add(word) }
+    admit(edit admitted, word, rule.kinds)
   }
 
-  (is_free, admitted_by)
+  Rules { skipped: Set.of(options.skipped), is_free, admitted }
+}
+
+fn numbers_of(words: [Str]) -> Map<Text, Size> {
+  proved require are_distinct(words)
+  claim every number, word in words { result.get(word) == number }
+  claim every word, number in result { words.get(number) == word }
+
+  var numbers = Map<Text, Size>()
+  for number, word in words {
+    invariant every earlier in 0..number { numbers.get(words[earlier]) == earlier }
+
+    numbers[word] = number
+  }
+
+  numbers
+}
+
+fn admit(edit admitted: Map<Text, Set<Size>>, word: Size, kinds: [Text]) {
+  claim adds(old admitted, word, kinds, admitted)
+
+  for done, kind in kinds {
+    invariant adds(old admitted, word, kinds[..done], admitted)
+
+    admitted.get_or_insert(kind, Set()).add(word)
+  }
+}
+
+// What counts during a walk in document order, which is in a branch until it reaches its end.
+type Scope { rules: Rules, skipped_until: NodeId, admitted_until: List<NodeId> }
+
+fn Scope.new(words: [Str], options: Options) -> Scope {
+  proved require are_distinct(words)
+
+  Scope {
+    rules: Rules(words, options),
+    skipped_until: 0,
+    admitted_until: List.filled(words.size, 0),
+  }
+}
+
+fn Scope.enter(edit self, node: FlatNode) {
+  proved require every word: Size {
+    if admits(@rules.admitted, node.kind, word) { word < @admitted_until.size }
+  }
+
+  claim is_after_entering(old self, node, self)
+
+  if @rules.skipped.has(node.kind) { @skipped_until = max(@skipped_until, node.end) }
+
+  words = @rules.admitted.get(node.kind) else return
+  for word in words {
+    invariant @admitted_until.size == (old @admitted_until).size
+      and every other, until in old @admitted_until {
+        @admitted_until[other]
+          == if words.has(other) and not _rest.has(other) { max(until, node.end) } else { until }
+      }
+
+    @admitted_until[word] = max(@admitted_until[word], node.end)
+  }
+}
+
+// Takes the hits of the node that was last entered, and adds those that count to `kept`.
+fn Scope.keep(self, hits: [Hit], edit kept: List<Hit>) {
+  proved require are_in_order(hits)
+    and are_in_order(kept)
+    and @rules.is_free.size == @admitted_until.size
+  proved require every hit in hits {
+    hit.word < @admitted_until.size and every earlier in kept { earlier.node < hit.node }
+  }
+
+  claim are_in_order(kept)
+  claim every hit: Hit {
+    kept.has(hit) == ((old kept).has(hit) or (hits.has(hit) and @allows(hit)))
+  }
+
+  for done, next in hits {
+    invariant are_in_order(kept) and every hit: Hit {
+      kept.has(hit) == ((old kept).has(hit) or (hits[..done].has(hit) and @allows(hit)))
+    }
+
+    if @allows(next) { kept.push(next) }
+  }
+}
+
+fn Scope.allows(self, hit: Hit) -> Bool {
+  hit.node >= @skipped_until and (@rules.is_free[hit.word] or hit.node < @admitted_until[hit.word])
 }

@@ -1,6 +1,6 @@
 // The hits that no answer has claimed yet, during a walk from the end of a document to its start.
 // The unclaimed hits of the branch that the walk has just finished are the ones on top.
-import ./postings { Hit, are_in_order }
+import ./postings { Hit, are_in_order, has_word }
 import ./tree { NodeId }
 
 // `covers` is where in the stack the next hit of the same word is, going down.
@@ -28,6 +28,14 @@ spec fn is_highest(top: Size?, word: Int, stack: [Entry], size: Int) -> Bool {
 
 pub spec fn Unclaimed.word_count(self) -> Int { @tops.size }
 pub spec fn Unclaimed.hits(self) -> [Hit] { @stack.map(entry => entry.hit) }
+
+pub spec fn Unclaimed.hits_before(self, end: Int) -> [Hit] {
+  opaque
+
+  claim every hit: Hit { result.has(hit) == (@hits().has(hit) and hit.node < end) }
+
+  @hits().filter(hit => hit.node < end)
+}
 
 pub fn Unclaimed.new(word_count: Size) -> Unclaimed {
   claim result.word_count() == word_count and result.hits().size == 0
@@ -60,13 +68,13 @@ fn Unclaimed.push(edit self, hit: Hit) {
 
 pub fn Unclaimed.has_word_before(self, word: Size, end: NodeId) -> Bool {
   proved require word < @word_count()
-  claim result == any hit in @hits() { hit.word == word and hit.node < end }
+  claim result == has_word(@hits_before(end), word)
 
   @tops[word] is some(at) and @stack[at].hit.node < end
 }
 
 pub fn Unclaimed.has_any_before(self, end: NodeId) -> Bool {
-  claim result == any hit in @hits() { hit.node < end }
+  claim result == (@hits_before(end).size > 0)
 
   @stack.last() is some(entry) and entry.hit.node < end
 }

@@ -1,16 +1,19 @@
 // The engine measures a choice by its hits. These lemmas restate that in terms of a node's matches.
 part of treesearch
 
-proof fn choice_is_complete(
-  search: Search,
-  distinct: [Str],
-  query: Query,
-  choices: [Choice],
-  choice: Choice,
-) {
-  require is_query_for(search, distinct, query)
-  require choosing.is_sound(search.index.tree, query, choices, choice)
-  claim ranking.is_complete(search.index.tree, choice, distinct.size)
+// Whether the entries are the nodes that a search should return, in order and with their true
+// ranks.
+spec fn are_best(search: Search, limit: Size?, best: [Ranked]) -> Bool {
+  ranking.are_sorted(best)
+    and best.size <= (limit else best.size)
+    and (every entry in best {
+      search.qualifies(entry.node) and search.is_full_rank(entry.rank())
+    })
+    and every id in 0..search.index.tree.nodes.size {
+      if search.qualifies(id) and not ranking.has_entry_at(best, id) {
+        limit == best.size and ranks_after_best(search, id, best)
+      }
+    }
 }
 
 spec fn ranks_after_best(search: Search, top: Int, best: [Ranked]) -> Bool {
@@ -19,17 +22,24 @@ spec fn ranks_after_best(search: Search, top: Int, best: [Ranked]) -> Bool {
   }
 }
 
-// Why a limit keeps the best: a choice that the engine ranks after the answers does so in the
-// query's terms too.
-proof fn dropped_by_word(search: Search, distinct: [Str], choices: [Choice], best: [Ranked]) {
+proof fn ranks_by_word(
+  search: Search,
+  distinct: [Str],
+  lenders: Lenders,
+  choices: [Choice],
+  limit: Size?,
+  best: [Ranked],
+) {
   tree = search.index.tree
 
-  require has_same_words(search, distinct) and are_distinct(distinct)
-  require every choice in choices { has_own_matches(search, distinct, choice) }
-
-  claim every choice in choices {
-    if ranking.ranks_after(tree, choice, best) { ranks_after_best(search, choice.node, best) }
+  require has_same_words(search, distinct) and agree_from(search, choices, 0)
+  require every choice in choices {
+    choice.node < tree.nodes.size and is_ready(search, distinct, lenders, choice)
   }
+
+  require ranking.are_best_of(tree, choices, limit, best)
+
+  claim are_best(search, limit, best)
 
   prove every choice in choices {
     every rank: (Size, Size, Size, NodeId) {
@@ -41,22 +51,66 @@ proof fn dropped_by_word(search: Search, distinct: [Str], choices: [Choice], bes
 }
 
 proof fn same_rank(search: Search, distinct: [Str], choice: Choice, rank: (Int, Int, Int, Int)) {
-  require has_same_words(search, distinct) and are_distinct(distinct)
-  require has_own_matches(search, distinct, choice)
+  require has_same_words(search, distinct) and has_own_matches(search, distinct, choice)
+  require choice.borrow_count == lacking_count(choice.hits, distinct.size)
   require ranking.is_rank_of(search.index.tree, choice, rank)
   claim search.is_full_rank(rank)
 
-  same_sets(search, distinct, choice)
-  same_runs(search, distinct, choice)
+  prove rank.0 == search.lacking_count(choice.node) by { same_count(search, distinct, choice) }
+  prove search.is_spread(choice.node, rank.1) by { same_sets(search, distinct, choice) }
+  prove search.is_span(choice.node, rank.2) by { same_runs(search, distinct, choice) }
+}
+
+proof fn same_count(search: Search, distinct: [Str], choice: Choice) {
+  require has_same_words(search, distinct) and has_own_matches(search, distinct, choice)
+  claim search.lacking_count(choice.node) == lacking_count(choice.hits, distinct.size)
+
+  same_words_held(search, distinct, choice)
+  same_count_until(search, distinct, choice, distinct.size)
+  prove is_permutation(SpecSet.of(search.words).keys(), distinct) by {
+    same_distinct_words(search, distinct)
+  }
+}
+
+proof fn same_distinct_words(search: Search, distinct: [Str]) {
+  require has_same_words(search, distinct)
+  claim is_permutation(SpecSet.of(search.words).keys(), distinct)
+
+  keys = SpecSet.of(search.words).keys()
+  prove are_distinct(keys)
+  prove every word in keys + distinct { keys.count_of(word) == distinct.count_of(word) } by {
+    occurs_once(keys, word)
+    occurs_once(distinct, word)
+  }
+}
+
+proof fn occurs_once(words: [Str], word: Str) {
+  require are_distinct(words)
+  claim words.count_of(word) == Int(words.has(word))
+
+  if words.size > 0 { occurs_once(words[..words.size - 1], word) }
+}
+
+proof fn same_count_until(search: Search, distinct: [Str], choice: Choice, end: Int) {
+  require 0 <= end <= distinct.size
+  require every number, word in distinct {
+    search.holds(choice.node, word) == has_word(choice.hits, number)
+  }
+
+  claim distinct[..end].count(word => not search.holds(choice.node, word))
+    == lacking_count(choice.hits, end)
+  decreases end
+
+  if end > 0 { same_count_until(search, distinct, choice, end - 1) }
 }
 
 proof fn same_sets(search: Search, distinct: [Str], choice: Choice) {
-  require has_same_words(search, distinct) and are_distinct(distinct)
-  require has_own_matches(search, distinct, choice)
+  require has_same_words(search, distinct) and has_own_matches(search, distinct, choice)
   claim every nodes: List<NodeId> {
     search.have_every_word(choice.node, nodes) == closeness.have_every_word(choice.hits, nodes)
   }
 
+  same_words_held(search, distinct, choice)
   prove every nodes: List<NodeId> {
     every word in 0..distinct.size {
       search.have_word(choice.node, distinct[word], nodes)
@@ -74,20 +128,12 @@ proof fn same_word_in_set(
   word: Int,
   nodes: [NodeId],
 ) {
-  require 0 <= word < distinct.size and are_distinct(distinct)
-  require has_own_matches(search, distinct, choice)
+  require 0 <= word < distinct.size and has_own_matches(search, distinct, choice)
   claim search.have_word(choice.node, distinct[word], nodes)
     == closeness.have_word(choice.hits, word, nodes)
-
-  prove every hit in choice.hits {
-    if hit.word == word {
-      pruning.has_hit(choice.hits, distinct, hit.node, hit.position, distinct[word])
-        and search.is_match(choice.node, hit.node, hit.position, distinct[word])
-    }
-  }
 }
 
-spec fn has_same_runs(search: Search, distinct: [Str], choice: Choice) -> Bool {
+spec fn has_same_runs(search: Search, choice: Choice) -> Bool {
   every start: Int {
     every length: Int {
       search.is_full_run(choice.node, start, length)
@@ -97,10 +143,10 @@ spec fn has_same_runs(search: Search, distinct: [Str], choice: Choice) -> Bool {
 }
 
 proof fn same_runs(search: Search, distinct: [Str], choice: Choice) {
-  require has_same_words(search, distinct) and are_distinct(distinct)
-  require has_own_matches(search, distinct, choice)
-  claim has_same_runs(search, distinct, choice)
+  require has_same_words(search, distinct) and has_own_matches(search, distinct, choice)
+  claim has_same_runs(search, choice)
 
+  same_words_held(search, distinct, choice)
   prove every start: Int {
     every length: Int {
       every word in 0..distinct.size {

@@ -84,14 +84,21 @@ spec fn is_nearest(tree: Tree, hits: [Hit], word: Int, node: Int, distance: Int)
     }
 }
 
-proof fn word_has_holders(tree: Tree, choice: Choice, stops: [Stop], word: Int, holders: [Size]) {
-  require are_under(tree, choice.node, choice.hits) and has_word(choice.hits, word)
+proof fn holders_have_the_hits(
+  tree: Tree,
+  choice: Choice,
+  stops: [Stop],
+  word: Int,
+  holders: [Size],
+) {
+  require are_under(tree, choice.node, choice.hits)
   require are_stops_of(tree, choice.node, choice.hits, stops)
     and are_holders_of(stops, word, holders)
 
   // Every real list meets this, but a program that imports the package needs it stated.
   require stops.size <= 1 << 48
-  claim holders.size > 0 and hold_just_the_hits(choice.hits, stops, word, holders)
+  claim (holders.size > 0) == has_word(choice.hits, word)
+  claim hold_just_the_hits(choice.hits, stops, word, holders)
 
   prove every hit in choice.hits {
     tree.is_within(hit.node, hit.node) and leads_to_hit(tree, hit.node, choice.hits)

@@ -68,6 +68,11 @@ proof fn widths_grow(
   )
 }
 
+proof fn widths_stay(layout: Layout, at: Int, word: Int, of_node: Int, of_edge: Int) {
+  require are_widths(layout, at, word, of_node, of_edge) and not has_word(layout.choice.hits, word)
+  claim are_widths(layout, at, word + 1, of_node, of_edge)
+}
+
 proof fn least_width_is_spread(
   layout: Layout,
   word_count: Int,
