@@ -80,7 +80,18 @@ pub spec fn Search.is_full_rank(self, rank: (Int, Int, Int, Int)) -> Bool {
 }
 
 pub spec fn Search.lacking_count(self, top: Int) -> Int {
-  SpecSet.of(@words).keys().count(word => not @holds(top, word))
+  without_repeats(@words).count(word => not @holds(top, word))
+}
+
+pub spec fn without_repeats(words: [Str]) -> [Str] {
+  opaque
+
+  claim are_distinct(result)
+  claim (every word in words { result.has(word) }) and every word in result { words.has(word) }
+
+  last = words.last() else return []
+  earlier = without_repeats(words[..words.size - 1])
+  if earlier.has(last) { earlier } else { earlier + [last] }
 }
 
 // Whether a rank has the true spread and span of its node.

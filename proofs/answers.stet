@@ -143,7 +143,7 @@ proof fn nothing_is_borrowed(search: Search, top: Int) {
   claim search.lacking_count(top) == 0
 
   prove every word in search.words { not search.is_lent(top, word) }
-  prove every word in SpecSet.of(search.words).keys() {
+  prove every word in without_repeats(search.words) {
     search.words.has(word) and search.holds(top, word)
   }
 }

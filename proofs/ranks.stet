@@ -67,16 +67,16 @@ proof fn same_count(search: Search, distinct: [Str], choice: Choice) {
 
   same_words_held(search, distinct, choice)
   same_count_until(search, distinct, choice, distinct.size)
-  prove is_permutation(SpecSet.of(search.words).keys(), distinct) by {
+  prove is_permutation(without_repeats(search.words), distinct) by {
     same_distinct_words(search, distinct)
   }
 }
 
 proof fn same_distinct_words(search: Search, distinct: [Str]) {
   require has_same_words(search, distinct)
-  claim is_permutation(SpecSet.of(search.words).keys(), distinct)
+  claim is_permutation(without_repeats(search.words), distinct)
 
-  keys = SpecSet.of(search.words).keys()
+  keys = without_repeats(search.words)
   prove are_distinct(keys)
   prove every word in keys + distinct { keys.count_of(word) == distinct.count_of(word) } by {
     occurs_once(keys, word)
