@@ -40,29 +40,82 @@ demo/main.stet is a longer example, which prints whole pruned trees. Build it wi
 |-|-|
 | `Index(root)` | Indexes a tree of `Node`s. Each has a `kind`, and may have `tokens`, `children` and a `label`, which isn't searched. |
 | `index.search(words, kinds)` | Returns the `Answer`s, best first. With `limit: 10`, it returns only the best ten. |
+| `index.search_with(words, kinds, options)` | The same, with [options](#options). It returns `FullAnswer`s, and takes a `limit` too. |
 | `index.path_to(id)` | Says which child to take at each level to get from the root to a node, so that you can find it in your own data. |
 
-A node answers if it's of one of the `kinds`, and its branch has every word once the branches of its answering descendants are set aside. Words match tokens exactly, so split, lower-case or stem the document and the query in the same way.
+With no options, a node answers if it's of one of the `kinds`, and its branch has every word once the branches of its answering descendants are set aside. Words match tokens exactly, so split, lower-case or stem the document and the query in the same way.
 
 An `Answer` has three fields. Answers are ordered by `spread`, then by `span`, and then as they are in the document. Those two are measured separately, and may come from different matches.
 - `branch` is the pruned tree. Each `Branch` has its node's `id`, `kind`, `label` and `sibling_index` among its original siblings, its own `matches` (each a `word` and its `position` among the node's tokens), and the `children` that are kept.
 - `spread` takes the closest set of matches that has every word, and counts the edges between its two farthest. It's 0 if one node has every word, 1 for a parent and its child, and 2 for siblings.
 - `span` is the length of the shortest run of the document's tokens that has a match of every word.
 
-## Speed
-A search only visits the paths that lead to its words, and takes time in proportion to the nodes on them, times the number of words. It also holds and sorts every occurrence of those words. A `limit` only saves pruning the answers that it drops. There's no limit on a tree's depth or a query's length.
+## Options
+`search_with` takes three options, which work alone, together and with a `limit`. Each search chooses its own, on the same index.
 
-On a catalog of a million nodes and five million tokens (bench/main.stet), indexing took 0.7 s. A search for two words took from 0.1 ms, if they were rare, to 0.6 s for 95,000 answers. One for the thousand commonest words took 12 s, so limit the length of queries that come from strangers.
+```stet
+import local/treesearch { Confinement, Index, Node, Options }
+
+fn product(label: Str, colour: Str, take review: List<Text>) -> Node {
+  Node {
+    kind: "product",
+    label,
+    children: [Node { kind: "colour", tokens: [colour] }, Node { kind: "review", tokens: review }],
+  }
+}
+
+fn main() {
+  duffel = product("Duffel", "red", ["best", "of", "my", "coats"])
+  parka = Node { ..product("Parka", "navy", ["warm"]), tokens: ["red", "zip"] }
+  aisle = Node { kind: "aisle", label: "Coats", tokens: ["coats"], children: [duffel, parka] }
+  options = Options {
+    skipped: ["review"],
+    confined: [Confinement { word: "red", kinds: ["colour"] }],
+    headings: ["aisle"],
+  }
+
+  for answer in Index(aisle).search_with(["red", "coats"], ["product"], options, limit: 10) {
+    Console.print(answer.branch.label)
+    for loan in answer.borrowed {
+      Console.print("  borrows {loan.word} from the {loan.kind} {loan.label}")
+    }
+  }
+}
+```
+```
+Duffel
+  borrows coats from the aisle Coats
+```
+The parka's "red" isn't in a colour, and the duffel's own "coats" is in a review, so neither counts.
+
+| Option | What it does |
+|-|-|
+| `skipped` | No word counts in a node of one of these kinds, or anywhere below one. Such nodes never answer. |
+| `confined` | Each `word` only counts in a node of one of its `kinds`, or anywhere below one, even if that node is above the answer. |
+| `headings` | A node of one of these kinds lends the query words that count among its own tokens, and not its children's, to every node below it. |
+
+- Skipping wins over confining. A word that's confined twice counts under a kind from either list, and one that's confined to no kinds counts nowhere. Confining a word that isn't in the query does nothing.
+- An occurrence that doesn't count is never a match, but adds to the length of a `span` that crosses it. Ids, paths, positions and sibling indexes are still those of the whole document.
+- A node answers if it's of one of the `kinds` and, once its answering descendants are set aside, its branch has at least one match and every word that it lacks is lent to it. An answer that borrows is set aside like any other. A heading lends to any number of answers, and may answer too.
+- An answer only borrows the words that it lacks. Each comes from the nearest heading above it that lends that word, at the word's first position there.
+
+A `FullAnswer` has an `Answer`'s three fields, and `borrowed`. That lists each borrowed `word`, its `position`, and the heading's `id`, `kind` and `label`, in document order. The `branch` still starts at the answering node, and shows only its own matches. Answers that borrow fewer words come first, and then the order is as above, with `spread` and `span` measuring only the words that weren't borrowed.
+
+## Speed
+A search only visits the paths that lead to its words, and takes time in proportion to the nodes on them, times the number of words. It also holds and sorts every occurrence of those words. That holds with any options, except that their lists are read once, and finding who lends a word to a node takes a binary search. A `limit` only saves building the answers that it drops. There's no limit on a tree's depth or a query's length.
+
+On a catalog of a million nodes and five million tokens (bench/main.stet), indexing took 0.7 s. A search for two words took from 0.1 ms, if they were rare, to 0.6 s for 95,000 answers. One for the thousand commonest words took 12 s, so limit the length of queries that come from strangers. With all three options, a search with a million nested answers that each borrow a word took 1 s.
 
 ## What's proved
-These are proved for every tree, query and `limit`. The claims are in treesearch.stet, and terms.stet defines most of their words.
+These are proved for every tree, query and `limit`, and with any options. The claims are in treesearch.stet, and terms.stet defines most of their words.
 
 **The index**
 - It has just your tree's nodes, numbered in document order, each with its own kind, label and tokens.
 - `path_to` gives the path to that same node in your tree.
 
 **Which nodes answer**
-- Every answer is of a permitted kind, and still holds every word once its answering descendants are set aside, including those that a `limit` drops.
+- Every answer shows each word in its pruned tree, or borrows it from a heading above. None comes from a skipped branch, or from outside the kinds that it's confined to, and no skipped node answers.
+- Every answer is of a permitted kind. Once its answering descendants are set aside, including those that a `limit` drops, it still has a match, and is lent every word that it lacks.
 - Every such node is returned, once, unless the `limit` has been reached. A query with no words finds nothing.
 
 **Pruned trees**
@@ -70,14 +123,18 @@ These are proved for every tree, query and `limit`. The claims are in treesearch
 - Each node sits under its own parent, and has its own kind, label and `sibling_index`.
 - Siblings are in their original order, and every node is a match or leads to one.
 
+**Borrowing**
+- An answer borrows just the words that it lacks, and lists them once each, in document order.
+- Each is from the nearest heading that lends it, at its first position there, and has that heading's id, kind and label.
+
 **Ranking**
-- `spread` is the least possible: some set of the answer's matches has every word and is no more than that many edges across, and no such set is narrower.
-- `span` is the least possible: some run of that many tokens has one of the answer's matches for every word, and no shorter run does.
-- Answers are sorted by `spread`, then by `span`, and then in document order.
+- `spread` is the least possible: some set of the answer's matches has every word that isn't borrowed and is no more than that many edges across, and no such set is narrower.
+- `span` is the least possible: some run of that many tokens has one of the answer's matches for each of those words, and no shorter run does.
+- Answers are sorted by how many words they borrow, then by `spread`, then by `span`, and then in document order.
 - A `limit` is never exceeded, and keeps the best: each node that it drops ranks after every answer that it keeps.
 
 **Ending**
-- All three calls end.
+- All four calls end.
 - A search doesn't panic, and nor does `path_to` for any id that the index has. `Index(root)` only panics if the document has more than 2^56 tokens.
 - None of them runs out of stack because a tree is deep.
 
@@ -86,6 +143,6 @@ These are proved for every tree, query and `limit`. The claims are in treesearch
 - `path_to` checks at run time that its id is in range, and panics if it isn't. It can't tell if an id came from another index, and then gives the path to some other node.
 - Speed isn't proved. It's measured by hand, and tests on very deep and very wide trees have to finish within a time limit.
 
-The tests also compare whole results with a slow, plain model that shares no code or definitions with the package or its claims. They do that at every `limit`, on random trees, on odd tokens such as the empty one, and on every tree of four nodes, two kinds and two words.
+The tests also compare whole results with a slow, plain model that shares no code or definitions with the package or its claims. They do that at every `limit`, on random trees with and without options, on odd tokens such as the empty one, and on every tree of four nodes, two kinds and two words.
 
-slow/importer.sh runs and proves the example above in a program of its own. Run it after you change a proof, since an importer's `stet prove` proves some of the engine's claims again. That takes about a minute the first time.
+slow/importer.sh runs and proves the examples above in a program of its own, and then a program that was written before there were options, with claims of its own. Run it after you change a proof, since an importer's `stet prove` proves some of the engine's claims again. That takes a few minutes.

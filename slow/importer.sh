@@ -1,5 +1,5 @@
 #!/bin/sh
-# Adds the package to a new program, and runs and proves the README's example there. An importer
+# Adds the package to a new program, and runs and proves the README's examples there. An importer
 # proves some of the package's claims again, and a proof that passes here can fail there.
 # Run it from the project's top.
 set -eu
@@ -12,12 +12,56 @@ stet new "$folder/importer" tool empty
 cd "$folder/importer"
 rm -f src/*.tests
 stet add "$package" local/treesearch
-awk '/^```stet/ { inside = 1; next } /^```/ { inside = 0 } inside' "$package/README.md" > src/main.stet
 
-stet run > "$folder/printed"
-diff - "$folder/printed" <<END
+# Makes the README's nth example the program, and compares what it prints with standard input.
+try_example() {
+  cat > "$folder/expected"
+  awk -v wanted="$1" '/^```stet/ { inside = ++seen == wanted; next } /^```/ { inside = 0 } inside' \
+    "$package/README.md" > src/main.stet
+  stet run > "$folder/printed"
+  diff "$folder/expected" "$folder/printed"
+  stet prove
+}
+
+try_example 1 <<END
 Beret at [1], with children []
 Duffel coat at [0], with children [0, 2]
+END
+
+try_example 2 <<END
+Duffel
+  borrows coats from the aisle Coats
+END
+
+# An importer could prove these before there were options, and has to be able to still.
+cat > src/main.stet <<END
+import local/treesearch { Answer, Index, Node, NodeId, Search }
+
+fn find(index: Index, words: [Str], kinds: [Str]) -> List<Answer> {
+  spec search = Search { index, words, kinds }
+
+  claim every answer in result {
+    every word in words {
+      any id: NodeId { answer.branch.shows(id, word) }
+    }
+  }
+
+  claim every answer in result { kinds.has(answer.branch.kind) }
+  claim every answer in result { search.qualifies(answer.branch.id) }
+  claim every answer in result { search.shows_own_matches(answer.branch) }
+  claim every answer in result { search.is_rank(answer.rank()) }
+  claim every at in 1..result.size { result[at - 1].spread <= result[at].spread }
+  claim if words.is_empty() { result.is_empty() }
+  claim never panics
+  claim terminates
+
+  index.search(words, kinds)
+}
+
+fn main() {
+  words: List<Text> = Env.args().map(arg => "{arg}")
+  Console.print("{find(Index(Node { kind: "item" }), words, ["item"]).size}")
+}
 END
 
 stet prove
