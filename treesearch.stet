@@ -148,10 +148,7 @@ pub fn Index.search(self, words: [Str], kinds: [Str], limit: Size? = none) -> Li
 
   found = @shortlist(words, kinds, Options {}, limit)
   var answers = List<Answer>()
-  for place, entry in found.best {
-    invariant answers.size == place
-      and every at, answer in answers { is_answer_for(search, found.best[at], answer) }
-
+  for entry in found.best {
     choice = found.choices[entry.at]
     branch = prune(@tree, choice, found.words)
     proof shown_by_word(search, found.words, choice, branch)

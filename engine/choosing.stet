@@ -74,10 +74,6 @@ fn judge(
   claim are_unclaimed_from(tree, query, choices, unclaimed.hits(), id)
 
   node = tree.nodes[id]
-  prove every hit: Hit {
-    (unclaimed.hits().has(hit) and hit.node < node.end)
-      == (query.hits.has(hit) and is_left_to(tree, choices, hit.node, id))
-  }
 
   proof verdict_by_own_hits(tree, query, choices, id, unclaimed.hits_before(node.end))
   if unclaimed.has_any_before(node.end)
@@ -86,7 +82,6 @@ fn judge(
     spec own = unclaimed.hits_before(node.end)
     choice = Choice { node: id, hits: unclaimed.take_before(node.end), borrow_count }
     proof same_hits_lack_as_many(own, choice.hits, query.word_count)
-    prove is_sound(tree, query, choices, choice)
     proof earlier_choice_changes_nothing(tree, query, choices, choice)
     choices.push(choice)
   }
@@ -106,11 +101,6 @@ fn count_loans(query: Query, unclaimed: Unclaimed, id: NodeId, end: NodeId) -> S
 
   var count = 0
   for word in 0..query.word_count {
-    invariant count == lacking_count(own, word)
-    invariant every earlier in 0..word {
-      has_word(own, earlier) or query.lenders.lend_word(id, earlier)
-    }
-
     if unclaimed.has_word_before(word, end) { continue }
     if query.lenders.loan_to(id, word) is none { return none }
     count += 1
@@ -219,8 +209,6 @@ proof fn verdict_by_own_hits(tree: Tree, query: Query, choices: [Choice], id: No
       and every word in 0..query.word_count {
         has_word(own, word) or query.lenders.lend_word(id, word)
       })
-
-  prove own.size == 0 or own.has(own[0])
 }
 
 proof fn same_hits_lack_as_many(a: [Hit], b: [Hit], word_count: Int) {

@@ -174,6 +174,8 @@ fn distances_to(holders: [Size], parents: [Size]) -> List<Int> {
   for at, parent in reverse parents {
     invariant every holder in holders { distances[holder] <= 0 }
     invariant every child in 0..parents.size { distances[parents[child]] <= distances[child] + 1 }
+
+    // A stop is no more than one edge farther than its parent.
     invariant every child in at..parents.size { distances[child] <= distances[parents[child]] + 1 }
 
     distances[at] = min(distances[at], distances[parent] + 1)

@@ -131,13 +131,13 @@ fn stretches_of(tree: Tree, offers: [Hit]) -> List<Stretch> {
   // whose branch has ended is only dropped once it's on top.
   var stretches = List<Stretch>(), open = List<Hit>(), unread = 0, at = 0
   while at < tree.nodes.size {
-    invariant 0 <= at <= tree.nodes.size and serve_until(tree, offers, stretches, at)
-    invariant are_open(tree, offers, unread, open, at)
+    // The stretches are final for the nodes before `at`, and no heading above it has been dropped.
+    invariant 0 <= at <= tree.nodes.size
+      and serve_until(tree, offers, stretches, at)
+      and are_open(tree, offers, unread, open, at)
     decreases tree.nodes.size - at
 
     while offers.get(unread) is some(offer) and offer.node < at {
-      invariant are_open(tree, offers, unread, open, at)
-
       if open.last()?.node != offer.node { open.push(offer) }
       unread += 1
     }

@@ -177,9 +177,3 @@ pub spec fn Postings.lists_places_of(self, hits: [Hit], words: [Str], end: Int) 
 fn Hit.is_before(self, other: Hit) -> Bool {
   @node < other.node or (@node == other.node and @position < other.position)
 }
-
-pub proof fn place_has_one_token(postings: Postings, node: Int, position: Int, a: Str, b: Str) {
-  claim if postings.has_token_at(node, position, a) and postings.has_token_at(node, position, b) {
-    a == b
-  }
-}

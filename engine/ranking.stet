@@ -40,16 +40,7 @@ pub fn best_of(tree: Tree, choices: [Choice], word_count: Size, limit: Size?) ->
   claim are_best_of(tree, choices, limit, result)
 
   var ranking = ranked(tree, choices, word_count)
-  spec whole = ranking
   if limit is some(most) { ranking.truncate(most) }
-
-  prove every place, entry in whole {
-    if place < ranking.size {
-      has_entry_at(ranking, entry.node)
-    } else {
-      all_beat(ranking, entry.rank())
-    }
-  }
 
   ranking
 }
@@ -201,6 +192,4 @@ proof fn no_loans_are_listed(
   claim lists_loans(tree, lenders, words, choice, [])
 
   prove every word in 0..words.size { has_word(choice.hits, word) }
-  prove lenders.are_loans(choice.node, choice.hits, words.size, loans)
-    and describe(tree, words, [], loans)
 }

@@ -69,6 +69,7 @@ pub fn hits_that_count(
   var kept = List<Hit>(), scope = Scope(words, options)
   stops = walk_back(tree, 0, hits)
   for at, stop in reverse stops {
+    // Each of the scope's ends is the farthest of any branch of its kinds that has been entered.
     invariant scope.rules.are_for(words, options)
       and scope.has_entered(tree, words, options, stops, at)
     invariant are_in_order(kept) and every hit: Hit {
@@ -122,11 +123,7 @@ fn numbers_of(words: [Str]) -> Map<Text, Size> {
   claim every word, number in result { words.get(number) == word }
 
   var numbers = Map<Text, Size>()
-  for number, word in words {
-    invariant every earlier in 0..number { numbers.get(words[earlier]) == earlier }
-
-    numbers[word] = number
-  }
+  for number, word in words { numbers[word] = number }
 
   numbers
 }
@@ -189,11 +186,7 @@ fn Scope.keep(self, hits: [Hit], edit kept: List<Hit>) {
     kept.has(hit) == ((old kept).has(hit) or (hits.has(hit) and @allows(hit)))
   }
 
-  for done, next in hits {
-    invariant are_in_order(kept) and every hit: Hit {
-      kept.has(hit) == ((old kept).has(hit) or (hits[..done].has(hit) and @allows(hit)))
-    }
-
+  for next in hits {
     if @allows(next) { kept.push(next) }
   }
 }

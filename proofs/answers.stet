@@ -73,7 +73,6 @@ proof fn answer_does_no_harm(search: Search, answer: FullAnswer) {
   claim search.has_every_word(answer) and search.stays_in_scope(answer)
 
   held_words_are_shown(search, answer.branch)
-  skipped_node_holds_nothing(search, answer.branch.id)
 }
 
 proof fn held_words_are_shown(search: Search, branch: Branch) {
@@ -85,20 +84,6 @@ proof fn held_words_are_shown(search: Search, branch: Branch) {
   }
 }
 
-proof fn skipped_node_holds_nothing(search: Search, top: Int) {
-  (tree, skipped) = (search.index.tree, search.options.skipped)
-
-  claim if scope.is_inside(tree, top, skipped) {
-    every word in search.words { not search.holds(top, word) }
-  }
-
-  prove every id: NodeId {
-    if scope.is_inside(tree, top, skipped) and tree.is_within(id, top) {
-      scope.is_inside(tree, id, skipped)
-    }
-  }
-}
-
 // With no headings nothing is borrowed, so the order is by spread and span alone.
 proof fn answers_are_right(search: Search, limit: Size?, best: [Ranked], answers: [Answer]) {
   require search.options.headings.size == 0
@@ -106,7 +91,6 @@ proof fn answers_are_right(search: Search, limit: Size?, best: [Ranked], answers
   require every at, answer in answers { is_answer_for(search, best[at], answer) }
   claim every entry in best { entry.borrow_count == 0 }
   claim every answer in answers { shows_every_word(search, answer.branch) } by {
-    nothing_is_borrowed(search, answer.branch.id)
     held_words_are_shown(search, answer.branch)
   }
 
@@ -128,24 +112,13 @@ proof fn answers_are_right(search: Search, limit: Size?, best: [Ranked], answers
     }
   } by {
     nothing_is_borrowed(search, rank.3)
-    rank_is_after(search, (rank.1, rank.2, rank.3), answers)
   }
-}
-
-proof fn rank_is_after(search: Search, rank: (Size, Size, NodeId), answers: [Answer]) {
-  require search.is_rank(rank) and every answer in answers { answer.rank() < rank }
-  claim search.ranks_after(rank.2, answers)
 }
 
 proof fn nothing_is_borrowed(search: Search, top: Int) {
   require search.options.headings.size == 0 and search.qualifies(top)
   claim every word in search.words { search.holds(top, word) }
   claim search.lacking_count(top) == 0
-
-  prove every word in search.words { not search.is_lent(top, word) }
-  prove every word in without_repeats(search.words) {
-    search.words.has(word) and search.holds(top, word)
-  }
 }
 
 spec fn shows_every_word(search: Search, branch: Branch) -> Bool {

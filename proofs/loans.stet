@@ -70,22 +70,11 @@ proof fn same_lenders(search: Search, distinct: [Str], offers: [Hit], lenders: L
     every hit: Hit {
       if lenders.lend(top, hit) { is_lent_first(search, distinct, top, hit) }
     }
-  } by {
-    same_best_offer(search, distinct, top, offers, hit)
   }
 
   prove every top: NodeId {
     every number, word in distinct { lenders.lend_word(top, number) == search.is_lent(top, word) }
-  } by {
-    prove are_offers_to(search, distinct, top, offers)
-    lending.lent_word_has_hit(lenders, top, number)
   }
-}
-
-proof fn same_best_offer(search: Search, distinct: [Str], top: Int, offers: [Hit], hit: Hit) {
-  require are_offers_to(search, distinct, top, offers)
-    and lending.is_best_offer(search.index.tree, offers, top, hit)
-  claim is_lent_first(search, distinct, top, hit)
 }
 
 proof fn borrowed_by_word(
@@ -127,7 +116,6 @@ proof fn same_loans(search: Search, distinct: [Str], top: Int, loans: [Hit], bor
 
   claim search.lists_loans(top, borrowed)
 
-  prove every at, loan in loans { borrowed[at].word == distinct[loan.word] }
   prove every loan in borrowed {
     search.index.postings.has_token_at(loan.id, loan.position, loan.word)
   }
@@ -136,13 +124,5 @@ proof fn same_loans(search: Search, distinct: [Str], top: Int, loans: [Hit], bor
     every i in 0..j {
       (borrowed[i].id, borrowed[i].position) < (borrowed[j].id, borrowed[j].position)
     }
-  } by {
-    postings.place_has_one_token(
-      search.index.postings,
-      borrowed[i].id,
-      borrowed[i].position,
-      borrowed[i].word,
-      borrowed[j].word,
-    )
   }
 }

@@ -66,7 +66,6 @@ proof fn same_count(search: Search, distinct: [Str], choice: Choice) {
   claim search.lacking_count(choice.node) == lacking_count(choice.hits, distinct.size)
 
   same_words_held(search, distinct, choice)
-  same_count_until(search, distinct, choice, distinct.size)
   prove is_permutation(without_repeats(search.words), distinct) by {
     same_distinct_words(search, distinct)
   }
@@ -77,9 +76,10 @@ proof fn same_distinct_words(search: Search, distinct: [Str]) {
   claim is_permutation(without_repeats(search.words), distinct)
 
   keys = without_repeats(search.words)
-  prove are_distinct(keys)
   prove every word in keys + distinct { keys.count_of(word) == distinct.count_of(word) } by {
     occurs_once(keys, word)
+
+    // Neither list has a repeat, and they have the same words.
     occurs_once(distinct, word)
   }
 }
@@ -91,46 +91,18 @@ proof fn occurs_once(words: [Str], word: Str) {
   if words.size > 0 { occurs_once(words[..words.size - 1], word) }
 }
 
-proof fn same_count_until(search: Search, distinct: [Str], choice: Choice, end: Int) {
-  require 0 <= end <= distinct.size
-  require every number, word in distinct {
-    search.holds(choice.node, word) == has_word(choice.hits, number)
-  }
-
-  claim distinct[..end].count(word => not search.holds(choice.node, word))
-    == lacking_count(choice.hits, end)
-  decreases end
-
-  if end > 0 { same_count_until(search, distinct, choice, end - 1) }
-}
-
 proof fn same_sets(search: Search, distinct: [Str], choice: Choice) {
   require has_same_words(search, distinct) and has_own_matches(search, distinct, choice)
   claim every nodes: List<NodeId> {
     search.have_every_word(choice.node, nodes) == closeness.have_every_word(choice.hits, nodes)
   }
 
-  same_words_held(search, distinct, choice)
   prove every nodes: List<NodeId> {
     every word in 0..distinct.size {
       search.have_word(choice.node, distinct[word], nodes)
         == closeness.have_word(choice.hits, word, nodes)
     }
-  } by {
-    same_word_in_set(search, distinct, choice, word, nodes)
   }
-}
-
-proof fn same_word_in_set(
-  search: Search,
-  distinct: [Str],
-  choice: Choice,
-  word: Int,
-  nodes: [NodeId],
-) {
-  require 0 <= word < distinct.size and has_own_matches(search, distinct, choice)
-  claim search.have_word(choice.node, distinct[word], nodes)
-    == closeness.have_word(choice.hits, word, nodes)
 }
 
 spec fn has_same_runs(search: Search, choice: Choice) -> Bool {

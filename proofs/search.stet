@@ -120,11 +120,6 @@ proof fn choice_is_complete(search: Search, distinct: [Str], choice: Choice) {
     and choice.hits.size > 0
     and are_in_order(choice.hits)
   claim ranking.is_complete(search.index.tree, choice, distinct.size)
-
-  prove every hit in choice.hits {
-    search.index.postings.has_token_at(hit.node, hit.position, distinct[hit.word])
-      and search.index.tree.is_within(hit.node, choice.node)
-  }
 }
 
 proof fn choice_can_borrow(tree: Tree, query: Query, choices: [Choice], choice: Choice) {
@@ -165,12 +160,6 @@ proof fn same_verdict(search: Search, distinct: [Str], query: Query, choices: [C
   prove every number, word in distinct {
     search.is_lent(top, word) == query.lenders.lend_word(top, number)
   }
-
-  prove every hit in query.hits {
-    if choosing.is_left_to(search.index.tree, choices, hit.node, top) {
-      search.holds(top, distinct[hit.word])
-    }
-  }
 }
 
 spec fn is_word_left(tree: Tree, query: Query, choices: [Choice], top: Int, word: Int) -> Bool {
@@ -195,9 +184,6 @@ proof fn same_word_left(
     == is_word_left(search.index.tree, query, choices, top, word)
 
   same_nodes_left(search, choices, top)
-  prove every hit in query.hits {
-    if hit.word == word { search.counts_at(hit.node, hit.position, distinct[word]) }
-  }
 }
 
 proof fn same_nodes_left(search: Search, choices: [Choice], top: Int) {

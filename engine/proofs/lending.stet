@@ -90,18 +90,4 @@ proof fn own_offers_suffice(
 ) {
   require are_those_of(offers, word, own) and serve_until(tree, own, stretches, tree.nodes.size)
   claim serve_word(tree, offers, word, stretches)
-
-  prove every offer in offers { offer.word != word or own.has(offer) }
-}
-
-pub proof fn lent_word_has_hit(lenders: Lenders, node: Int, word: Int) {
-  claim if lenders.lend_word(node, word) {
-    any hit: Hit { hit.word == word and lenders.lend(node, hit) }
-  }
-
-  if lenders.by_word.get(word) is some(stretches) {
-    prove every stretch in stretches {
-      if stretch.start <= node < stretch.end { lenders.lend(node, stretch.loan) }
-    }
-  }
 }

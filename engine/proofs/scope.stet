@@ -110,13 +110,6 @@ proof fn entering_keeps_track(
     and before.has_entered(tree, words, options, stops, at + 1)
   require is_after_entering(before, tree.nodes[stops[at].node], after)
   claim after.has_entered(tree, words, options, stops, at)
-
-  prove every number, word in words {
-    after.admitted_until[number] == max(
-      before.admitted_until[number],
-      reach_of(tree, stops[at].node, kinds_for(options.confined, word)),
-    )
-  }
 }
 
 proof fn scope_says_what_counts(
@@ -136,6 +129,8 @@ proof fn scope_says_what_counts(
     }
   } by {
     is_inside_until_reach(tree, hits, stops, at, options.skipped, scope.skipped_until)
+
+    // The argument is the same for the kinds that the word is confined to.
     is_inside_until_reach(
       tree,
       hits,
@@ -159,8 +154,4 @@ proof fn is_inside_until_reach(
   require are_stops_of(tree, 0, hits, stops) and 0 <= at < stops.size
   require is_farthest_reach(tree, stops, at, kinds, until)
   claim is_inside(tree, stops[at].node, kinds) == (stops[at].node < until)
-
-  prove every top in 0..tree.nodes.size {
-    if tree.is_within(stops[at].node, top) { leads_to_hit(tree, top, hits) }
-  }
 }
