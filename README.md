@@ -145,4 +145,4 @@ These are proved for every tree, query and `limit`, and with any options. The cl
 
 The tests also compare whole results with a slow, plain model that shares no code or definitions with the package or its claims. They do that at every `limit`, on random trees with and without options, on odd tokens such as the empty one, and on every tree of four nodes, two kinds and two words.
 
-slow/importer.sh runs and proves the examples above in a program of its own, and then a program that was written before there were options, with claims of its own. Run it after you change a proof, since an importer's `stet prove` proves some of the engine's claims again. That takes a few minutes.
+slow/importer.sh runs and proves the examples above in a program of its own, and then proves a caller's own claims about a search with no options. Run it after you change a proof, since an importer's `stet prove` proves some of the engine's claims again. That takes a few minutes.

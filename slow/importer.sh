@@ -33,7 +33,7 @@ Duffel
   borrows coats from the aisle Coats
 END
 
-# An importer could prove these before there were options, and has to be able to still.
+# An importer that uses no options can rely on what `search` claims, in the terms that it always had.
 cat > src/main.stet <<END
 import local/treesearch { Answer, Index, Node, NodeId, Search }
 
