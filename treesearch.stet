@@ -148,6 +148,7 @@ pub fn Index.search(self, words: [Str], kinds: [Str], limit: Size? = none) -> Li
 
   found = @shortlist(words, kinds, Options {}, limit)
   var answers = List<Answer>()
+  answers.reserve(found.best.size)
   for entry in found.best {
     choice = found.choices[entry.at]
     branch = prune(@tree, choice, found.words)
@@ -215,6 +216,7 @@ pub fn Index.search_with(
 
   found = @shortlist(words, kinds, options, limit)
   var answers = List<FullAnswer>()
+  answers.reserve(found.best.size)
   for place, entry in found.best {
     invariant answers.size == place
       and every at, answer in answers { is_full_answer_for(search, found.best[at], answer) }

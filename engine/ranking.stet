@@ -79,6 +79,7 @@ fn ranked(tree: Tree, choices: [Choice], word_count: Size) -> List<Ranked> {
   claim are_sorted(result)
 
   var ranking = List<Ranked>()
+  ranking.reserve(choices.size)
   for at, choice in choices {
     invariant ranking.size == at
       and every i, entry in ranking { entry.at == i and is_rank_of(tree, choices[i], entry.rank()) }
