@@ -151,7 +151,7 @@ pub fn Index.search(self, words: [Str], kinds: [Str], limit: Size? = none) -> Li
   answers.reserve(found.best.size)
   for entry in found.best {
     choice = found.choices[entry.at]
-    branch = prune(@tree, choice, found.words)
+    branch = prune(@tree, choice.node, choice.hits, found.words)
     proof shown_by_word(search, found.words, choice, branch)
     answers.push(Answer { branch, spread: entry.spread, span: entry.span })
   }
@@ -222,7 +222,7 @@ pub fn Index.search_with(
       and every at, answer in answers { is_full_answer_for(search, found.best[at], answer) }
 
     choice = found.choices[entry.at]
-    branch = prune(@tree, choice, found.words)
+    branch = prune(@tree, choice.node, choice.hits, found.words)
     borrowed = borrowed_by(@tree, found.lenders, choice, found.words)
     proof shown_by_word(search, found.words, choice, branch)
     proof borrowed_by_word(search, found.words, found.lenders, choice, borrowed)

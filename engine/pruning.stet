@@ -1,5 +1,4 @@
 // Cuts an answer's branch down to its matches and the nodes that connect them.
-import ./choosing { Choice }
 import ./paths { Stop, are_under, leads_to_hit, walk_back }
 import ./postings { Hit, are_in_order }
 import ./tree { NodeId, Tree }
@@ -54,50 +53,48 @@ pub spec fn is_cut_from(tree: Tree, branch: Branch) -> Bool {
 }
 
 // It builds the tree from its leaves up, since a branch may be too deep to recurse over.
-pub fn prune(tree: Tree, choice: Choice, words: [Str]) -> Branch {
-  proved require choice.hits.size > 0 and are_under(tree, choice.node, choice.hits)
-  proved require every hit in choice.hits { hit.word < words.size }
-  claim result.id == choice.node and is_cut_from(tree, result)
+pub fn prune(tree: Tree, top: NodeId, hits: [Hit], words: [Str]) -> Branch {
+  proved require hits.size > 0 and are_under(tree, top, hits)
+  proved require every hit in hits { hit.word < words.size }
+  claim result.id == top and is_cut_from(tree, result)
   claim every id: NodeId {
     every position: Size {
       every word: Text {
-        result.shows_at(id, position, word) == has_hit(choice.hits, words, id, position, word)
+        result.shows_at(id, position, word) == has_hit(hits, words, id, position, word)
       }
     }
   }
 
   // These are finished, and are waiting for their parents. The first in the document is on top.
   var waiting = List<Branch>()
-  stops = walk_back(tree, choice.node, choice.hits)
+  stops = walk_back(tree, top, hits)
   for at, stop in stops {
     invariant are_last_first(waiting) and (at == 0) == waiting.is_empty()
     invariant at == 0 or waiting[waiting.size - 1].id == stops[at - 1].node
     invariant every branch in waiting {
-      tree.is_within(branch.id, choice.node) and is_cut_from(tree, branch)
+      tree.is_within(branch.id, top) and is_cut_from(tree, branch)
     }
 
     // The walk hasn't reached their parents yet.
     invariant every branch in waiting {
-      leads_to_hit(tree, branch.id, choice.hits)
-        and (branch.id == choice.node or tree.nodes[branch.id].parent < stops[at - 1].node)
+      leads_to_hit(tree, branch.id, hits)
+        and (branch.id == top or tree.nodes[branch.id].parent < stops[at - 1].node)
     }
 
     invariant every id: NodeId {
       every position: Size {
         every word: Text {
           any_shows(waiting, id, position, word)
-            == (at > 0
-              and id >= stops[at - 1].node
-              and has_hit(choice.hits, words, id, position, word))
+            == (at > 0 and id >= stops[at - 1].node and has_hit(hits, words, id, position, word))
         }
       }
     }
 
-    prove every hit in choice.hits {
-      tree.is_within(hit.node, hit.node) and leads_to_hit(tree, hit.node, choice.hits)
+    prove every hit in hits {
+      tree.is_within(hit.node, hit.node) and leads_to_hit(tree, hit.node, hits)
     }
 
-    prove every hit in choice.hits {
+    prove every hit in hits {
       hit.node <= stop.node or (at > 0 and hit.node >= stops[at - 1].node)
     }
 
@@ -105,14 +102,12 @@ pub fn prune(tree: Tree, choice: Choice, words: [Str]) -> Branch {
       every position: Size {
         every word: Text {
           has_hit(stop.hits, words, id, position, word)
-            == (id == stop.node and has_hit(choice.hits, words, id, position, word))
+            == (id == stop.node and has_hit(hits, words, id, position, word))
         }
       }
     }
 
-    prove every branch in waiting {
-      leads_to_hit(tree, tree.nodes[branch.id].parent, choice.hits)
-    }
+    prove every branch in waiting { leads_to_hit(tree, tree.nodes[branch.id].parent, hits) }
 
     prove every branch in waiting { tree.nodes[branch.id].parent <= stop.node }
 
