@@ -13,6 +13,7 @@ import ./engine/postings { Hit, Postings, are_distinct, are_in_order, has_word, 
 import ./engine/pruning { is_cut_from, prune }
 import ./engine/ranking { Ranked, best_of, borrowed_by }
 import ./engine/scope { hits_that_count }
+import ./engine/shortening { hits_to_show }
 import ./engine/tree { Tree, flatten, most_tokens, too_many_tokens }
 
 pub type Node = tree.Node
@@ -164,6 +165,8 @@ pub fn Index.search(self, words: [Str], kinds: [Str], limit: Size? = none) -> Li
 // match may borrow the words that it lacks from the headings above it.
 //
 // The answers that borrow the fewest words come first. Spread and span leave those words out.
+//
+// `matches_shown` only shortens the pruned trees, once the answers have been chosen and ranked.
 pub fn Index.search_with(
   self,
   words: [Str],
@@ -188,7 +191,11 @@ pub fn Index.search_with(
   }
 
   // Each shows just the matches that are left to it, even if the limit drops its descendants.
-  claim every answer in result { search.shows_own_matches(answer.branch) }
+  claim if options.matches_shown is none {
+    every answer in result {
+      search.shows_own_matches(answer.branch) and answer.left_out == 0
+    }
+  }
 
   // Each borrows just the words that it lacks, from the nearest headings.
   claim every answer in result { search.lists_loans(answer.branch.id, answer.borrowed) }
@@ -222,15 +229,30 @@ pub fn Index.search_with(
       and every at, answer in answers { is_full_answer_for(search, found.best[at], answer) }
 
     choice = found.choices[entry.at]
-    branch = prune(@tree, choice.node, choice.hits, found.words)
+    (branch, left_out) = @branch_to_show(choice, found.words, options.matches_shown)
     borrowed = borrowed_by(@tree, found.lenders, choice, found.words)
     proof shown_by_word(search, found.words, choice, branch)
     proof borrowed_by_word(search, found.words, found.lenders, choice, borrowed)
-    answers.push(FullAnswer { branch, spread: entry.spread, span: entry.span, borrowed })
+    answers.push(FullAnswer { branch, spread: entry.spread, span: entry.span, borrowed, left_out })
   }
 
   proof full_answers_are_right(search, limit, found.best, answers)
   answers
+}
+
+// Also returns how many of the choice's hits the tree leaves out.
+fn Index.branch_to_show(
+  self,
+  choice: Choice,
+  words: [Str],
+  matches_shown: Size?,
+) -> (Branch, Size) {
+  if matches_shown is some(wanted) and wanted < choice.hits.size {
+    shown = hits_to_show(choice, words.size, wanted)
+    return (prune(@tree, choice.node, shown, words), choice.hits.size - shown.size)
+  }
+
+  (prune(@tree, choice.node, choice.hits, words), 0)
 }
 
 // The nodes that answer, and the best of them in order. `words` has each query word once.

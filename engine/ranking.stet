@@ -26,6 +26,8 @@ pub data FullAnswer {
   span: Size,
   // In document order.
   borrowed: List<Borrowed>,
+  // How many of its matches `branch` doesn't show. Spread and span still measure those.
+  left_out: Size = 0,
 }
 
 // A query word, its position among a heading's tokens, and that heading's id, kind and label.

@@ -1,6 +1,6 @@
 // Compares the package with the model, on many small documents.
 import random
-import treesearch { Answer, Branch, Confinement, Index, Node, Options }
+import treesearch { Answer, Branch, Confinement, FullAnswer, Index, Node, Options }
 import ./model
 
 fn expect_agreement(root: Node, words: [Str], kinds: [Str], options: Options = Options {}) {
@@ -17,6 +17,7 @@ fn expect_agreement(root: Node, words: [Str], kinds: [Str], options: Options = O
   expect found.map(answer => index.path_to(answer.branch.id)) == expected.map(answer => answer.path)
   for at, answer in expected {
     expect rows_of(found[at].branch, answer.path) == model.pruned(nodes, answer, words)
+    expect found[at].left_out == 0
     expect found[at].borrowed == answer.borrowed
     expect found[at].spread == model.spread(answer, answer.held)
     expect found[at].span == model.span(nodes, answer, answer.held)
@@ -24,6 +25,10 @@ fn expect_agreement(root: Node, words: [Str], kinds: [Str], options: Options = O
 
   for limit in 0..=expected.size + 1 {
     expect index.search_with(words, kinds, options, limit) == found.first_items(limit)
+  }
+
+  for wanted in 0..=(found.map(answer => match_count(answer.branch)).max() else 0) + 1 {
+    expect_shortened(index, words, kinds, Options { ..options, matches_shown: wanted }, found)
   }
 
   if options == Options {} {
@@ -34,6 +39,31 @@ fn expect_agreement(root: Node, words: [Str], kinds: [Str], options: Options = O
     }
   }
 }
+
+// `whole` has the answers of the same search, with nothing left out.
+fn expect_shortened(
+  index: Index,
+  words: [Str],
+  kinds: [Str],
+  options: Options,
+  whole: [FullAnswer],
+) {
+  found = index.search_with(words, kinds, options)
+  expect found.size == whole.size
+  for at, answer in found {
+    branch = whole[at].branch
+    expect answer.branch.id == branch.id
+    expect FullAnswer { ..answer, branch, left_out: 0 } == whole[at]
+    expect rows_of(answer.branch, []) == model.shortened(rows_of(branch, []), options.matches_shown)
+    expect match_count(answer.branch) + answer.left_out == match_count(branch)
+  }
+
+  for limit in 0..=found.size + 1 {
+    expect index.search_with(words, kinds, options, limit) == found.first_items(limit)
+  }
+}
+
+fn match_count(branch: Branch) -> Int { model.match_count(rows_of(branch, [])) }
 
 fn rows_of(branch: Branch, path: [Size]) -> List<model.Row> {
   matches: List<(Text, Int)> = branch.matches.map(found => (found.word, Int(found.position)))

@@ -106,6 +106,23 @@ pub fn pruned(nodes: [Located], answer: Expected, words: [Str]) -> List<Row> {
   rows
 }
 
+pub fn match_count(rows: [Row]) -> Int { rows.sum(row => row.matches.size) }
+
+// Drops matches from the end while there are too many, but never the only one that's left of a
+// word. Then it drops the nodes that neither show a match nor lead to one.
+pub fn shortened(whole: [Row], matches_shown: Size?) -> List<Row> {
+  var rows = copy whole
+  wanted = matches_shown else return rows
+  for at, row in reverse whole {
+    for place, (word, _) in reverse row.matches {
+      is_repeated = rows.flat_map(other => other.matches).count(found => found.0 == word) > 1
+      if match_count(rows) > wanted and is_repeated { _ = rows[at].matches.remove(place) }
+    }
+  }
+
+  rows.filter(row => rows.any(below => below.matches.size > 0 and is_within(below.path, row.path)))
+}
+
 fn edges_between(a: [Size], b: [Size]) -> Int {
   var shared = 0
   while shared < min(a.size, b.size) and a[shared] == b[shared] { shared += 1 }
