@@ -58,7 +58,15 @@ fn time_options(index: Index, title: Str, words: [Str]) {
   start = Clock.monotonic()
   answers = index.search_with(words, ["product", "detail"], options)
   Console.print(
-    "  {title}, with every option: {answers.size} answers in {Clock.monotonic() - start}"
+    "  {title}, with three options: {answers.size} answers in {Clock.monotonic() - start}"
+  )
+}
+
+fn time_shortened(index: Index, title: Str, words: [Str], wanted: Size) {
+  start = Clock.monotonic()
+  answers = index.search_with(words, ["product"], Options { matches_shown: wanted })
+  Console.print(
+    "  {title}, showing {wanted}: {answers.size} answers in {Clock.monotonic() - start}"
   )
 }
 
@@ -74,9 +82,13 @@ fn main() {
   time_options(wide, "two rare words", ["w9000", "w9001"])
   time_options(wide, "the two commonest words", ["w0", "w1"])
   time_options(wide, "the thousand commonest words", many)
+  time_shortened(wide, "the two commonest words", ["w0", "w1"], 3)
 
   deep = timed_index("chain", chain())
   time_search(deep, "words at its two ends", ["w0", "w2"])
   time_search(deep, "a word at each level", ["w1"])
   time_options(deep, "that word and the top one", ["w1", "w2"])
+  for wanted in [0, 500_000, 1_000_000] {
+    time_shortened(deep, "all three words", ["w0", "w1", "w2"], wanted)
+  }
 }

@@ -1,5 +1,5 @@
 // Shapes that generated tests don't reach.
-import treesearch { Borrowed, Confinement, Index, Node, Options }
+import treesearch { Borrowed, Branch, Confinement, Index, Node, NodeId, Options }
 
 // Returns `depth` nodes, one inside the other, with `bottom` inside the last.
 fn chain(depth: Size, link: Node, take bottom: Node) -> Node {
@@ -129,5 +129,35 @@ test "each of 100,000 nodes is found by its own word, with every option" {
     expect index.search_with([word, "sale"], ["item"], options)
         .map(answer => answer.branch.sibling_index)
       == [at]
+  }
+}
+
+fn last_id(branch: Branch) -> NodeId {
+  var last: read Branch = branch
+  while last.children.last() is some(child) { last = child }
+  last.id
+}
+
+test "a tree that's a million deep can be shortened to half" {
+  set_time_limit(120s)
+  para = Node { kind: "para", tokens: ["a"] }
+  index = Index(Node { kind: "book", tokens: ["a", "b"], children: [chain(999_999, para, para)] })
+  answers = index.search_with(["a", "b"], ["book"], Options { matches_shown: 500_000 })
+  expect answers.map(answer => (answer.branch.id, answer.spread, answer.span, answer.left_out))
+    == [(0, 0, 2, 500_002)]
+  expect last_id(answers[0].branch) == 499_998
+}
+
+// If each match looked through the others for its word, this would run out of time.
+test "a tree that's a million wide can be shortened, and keeps a word that only its last child has" {
+  set_time_limit(120s)
+  var children = List.filled(999_999, Node { kind: "para", tokens: ["a"] })
+  children.push(Node { kind: "para", tokens: ["b"] })
+  index = Index(Node { kind: "book", children })
+  for (wanted, shown) in [(0, 2), (500_000, 500_000)] {
+    answers = index.search_with(["a", "b"], ["book"], Options { matches_shown: wanted })
+    expect answers.map(answer => (answer.branch.children.size, answer.left_out))
+      == [(shown, 1_000_000 - shown)]
+    expect last_id(answers[0].branch) == 1_000_000
   }
 }
