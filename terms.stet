@@ -160,6 +160,88 @@ pub spec fn Search.shows_own_matches(self, branch: Branch) -> Bool {
   }
 }
 
+// Whether a tree shows only its own matches, including the first of each word, and only shows
+// another if it shows all the earlier ones.
+pub spec fn Search.shows_earliest_matches(self, branch: Branch) -> Bool {
+  opaque
+
+  every id: NodeId {
+    every position: Size {
+      every word: Text {
+        if branch.shows_at(id, position, word) {
+          @is_match(branch.id, id, position, word)
+            and (@is_first_of_word(branch.id, id, position, word)
+              or @shows_all_before(branch, id, position))
+        } else {
+          not @is_match(branch.id, id, position, word)
+            or shows_word_before(branch, id, position, word)
+        }
+      }
+    }
+  }
+}
+
+pub spec fn Search.is_first_of_word(self, top: Int, id: Int, position: Int, word: Str) -> Bool {
+  every other: NodeId {
+    every at: Size {
+      if @is_match(top, other, at, word) { (id, position) <= (other, at) }
+    }
+  }
+}
+
+pub spec fn Search.shows_all_before(self, branch: Branch, id: Int, position: Int) -> Bool {
+  every other: NodeId {
+    every at: Size {
+      every word: Text {
+        if @is_match(branch.id, other, at, word) and (other, at) < (id, position) {
+          branch.shows_at(other, at, word)
+        }
+      }
+    }
+  }
+}
+
+pub spec fn shows_word_before(branch: Branch, id: Int, position: Int, word: Str) -> Bool {
+  any other: NodeId {
+    any at: Size {
+      branch.shows_at(other, at, word) and (other, at) < (id, position)
+    }
+  }
+}
+
+// Whether a tree shows as near to `matches_shown` as it can, and `left_out` counts the rest.
+pub spec fn Search.shows_right_number(self, branch: Branch, left_out: Int) -> Bool {
+  total = branch.match_count() + left_out
+  @is_match_count(branch.id, total) and match @options.matches_shown {
+    some(wanted) => branch.match_count() == min(total, max(wanted, @held_count(branch.id)))
+    none => left_out == 0
+  }
+}
+
+// How many of the words `top` has a match of, which is the fewest matches that it can show.
+pub spec fn Search.held_count(self, top: Int) -> Int {
+  without_repeats(@words).size - @lacking_count(top)
+}
+
+// Whether `top` has this many matches in all.
+pub spec fn Search.is_match_count(self, top: Int, count: Int) -> Bool {
+  opaque
+
+  any places: List<(NodeId, Size)> { @are_match_places(top, places) and places.size == count }
+}
+
+// Whether the list has just the node and position of each match of `top`, once each.
+pub spec fn Search.are_match_places(self, top: Int, places: [(NodeId, Size)]) -> Bool {
+  (every j in 0..places.size {
+    every i in 0..j { places[i] < places[j] }
+  })
+    and every id: NodeId {
+      every position: Size {
+        places.has((id, position)) == any word in @words { @is_match(top, id, position, word) }
+      }
+    }
+}
+
 // Whether the list is in document order, and has just the words that `top` lacks.
 pub spec fn Search.lists_loans(self, top: Int, borrowed: [Borrowed]) -> Bool {
   (every loan in borrowed { not @holds(top, loan.word) and @is_true_loan(top, loan) })

@@ -3,7 +3,7 @@
 
 pub module
 
-part terms, proofs/search, proofs/ranks, proofs/loans, proofs/answers
+part terms, proofs/search, proofs/ranks, proofs/loans, proofs/shortening, proofs/answers
 
 import ./engine/choosing { Choice, Query, choose }
 import ./engine/closeness
@@ -197,6 +197,13 @@ pub fn Index.search_with(
     }
   }
 
+  // With `matches_shown`, it shows each word's first match and the earliest of the others, and says
+  // how many it leaves out. No other claim's terms read that option, so it changes nothing else.
+  claim every answer in result {
+    search.shows_earliest_matches(answer.branch)
+      and search.shows_right_number(answer.branch, answer.left_out)
+  }
+
   // Each borrows just the words that it lacks, from the nearest headings.
   claim every answer in result { search.lists_loans(answer.branch.id, answer.borrowed) }
 
@@ -231,7 +238,7 @@ pub fn Index.search_with(
     choice = found.choices[entry.at]
     (branch, left_out) = @branch_to_show(choice, found.words, options.matches_shown)
     borrowed = borrowed_by(@tree, found.lenders, choice, found.words)
-    proof shown_by_word(search, found.words, choice, branch)
+    proof shortened_by_word(search, found.words, choice, branch, left_out)
     proof borrowed_by_word(search, found.words, found.lenders, choice, borrowed)
     answers.push(FullAnswer { branch, spread: entry.spread, span: entry.span, borrowed, left_out })
   }
@@ -247,6 +254,11 @@ fn Index.branch_to_show(
   words: [Str],
   matches_shown: Size?,
 ) -> (Branch, Size) {
+  proved require ranking.is_complete(@tree, choice, words.size)
+  proved require choice.borrow_count == lacking_count(choice.hits, words.size)
+  claim is_cut_from(@tree, result.0)
+    and is_shortened(choice, words, matches_shown, result.0, result.1)
+
   if matches_shown is some(wanted) and wanted < choice.hits.size {
     shown = hits_to_show(choice, words.size, wanted)
     return (prune(@tree, choice.node, shown, words), choice.hits.size - shown.size)

@@ -10,6 +10,7 @@ pub fn walk_back(tree: Tree, top: NodeId, hits: [Hit]) -> List<Stop> {
   from hits
   proved require are_under(tree, top, hits)
   claim are_stops_of(tree, top, hits, result)
+  claim result.sum(stop => stop.hits.size) == hits.size
 
   var stops = List<Stop>(), unread = hits.size
   var node = (hits.last() else return []).node
@@ -34,6 +35,7 @@ pub fn walk_back(tree: Tree, top: NodeId, hits: [Hit]) -> List<Stop> {
     }
 
     invariant every stop in stops { has_own_hits(stop, hits) }
+    invariant stops.sum(stop => stop.hits.size) == hits.size - unread
     decreases node
 
     end = unread

@@ -40,6 +40,11 @@ pub spec fn Branch.shows_at(self, id: Int, position: Int, word: Str) -> Bool {
     or any child in @children { child.shows_at(id, position, word) }
 }
 
+// How many matches this node and those below it show.
+pub spec fn Branch.match_count(self) -> Int {
+  @matches.size + @children.sum(child => child.match_count())
+}
+
 // Whether this node and each one below it is described as the tree has it, and each of their
 // children is a child of theirs in the tree.
 pub spec fn is_cut_from(tree: Tree, branch: Branch) -> Bool {
@@ -57,6 +62,7 @@ pub fn prune(tree: Tree, top: NodeId, hits: [Hit], words: [Str]) -> Branch {
   proved require hits.size > 0 and are_under(tree, top, hits)
   proved require every hit in hits { hit.word < words.size }
   claim result.id == top and is_cut_from(tree, result)
+  claim result.match_count() == hits.size
   claim every id: NodeId {
     every position: Size {
       every word: Text {
@@ -74,6 +80,8 @@ pub fn prune(tree: Tree, top: NodeId, hits: [Hit], words: [Str]) -> Branch {
     invariant every branch in waiting {
       tree.is_within(branch.id, top) and is_cut_from(tree, branch)
     }
+
+    invariant total_matches(waiting) == stops[..at].sum(done => done.hits.size)
 
     // The walk hasn't reached their parents yet.
     invariant every branch in waiting {
@@ -129,6 +137,7 @@ fn add_parent(edit waiting: List<Branch>, tree: Tree, stop: Stop, words: [Str]) 
   proved require stop.hits.size > 0
     or any branch in waiting { tree.is_within(branch.id, stop.node) }
   claim waiting.size > 0 and are_last_first(waiting)
+  claim total_matches(waiting) == total_matches(old waiting) + stop.hits.size
   claim waiting[waiting.size - 1].id == stop.node and is_cut_from(tree, waiting[waiting.size - 1])
   claim every at in 0..waiting.size - 1 {
     at < (old waiting).size
@@ -171,6 +180,8 @@ pub spec fn has_hit(hits: [Hit], words: [Str], id: Int, position: Int, word: Str
 spec fn any_shows(branches: [Branch], id: Int, position: Int, word: Str) -> Bool {
   any branch in branches { branch.shows_at(id, position, word) }
 }
+
+spec fn total_matches(branches: [Branch]) -> Int { branches.sum(branch => branch.match_count()) }
 
 spec fn are_last_first(branches: [Branch]) -> Bool {
   every j in 0..branches.size {

@@ -24,22 +24,25 @@ spec fn is_answer_for(search: Search, entry: Ranked, answer: Answer) -> Bool {
 }
 
 spec fn is_full_answer_for(search: Search, entry: Ranked, answer: FullAnswer) -> Bool {
-  is_branch_of(search, entry.node, answer.branch)
+  is_cut_from(search.index.tree, answer.branch)
+    and shows_right_matches(search, answer.branch, answer.left_out)
     and answer.rank() == entry.rank()
     and search.lists_loans(entry.node, answer.borrowed)
 }
 
-proof fn shown_by_word(search: Search, distinct: [Str], choice: Choice, branch: Branch) {
-  require has_same_words(search, distinct) and has_own_matches(search, distinct, choice)
-  require branch.id == choice.node and every id: NodeId {
+spec fn shows_hits(branch: Branch, distinct: [Str], hits: [Hit]) -> Bool {
+  every id: NodeId {
     every position: Size {
       every word: Text {
-        branch.shows_at(id, position, word)
-          == pruning.has_hit(choice.hits, distinct, id, position, word)
+        branch.shows_at(id, position, word) == pruning.has_hit(hits, distinct, id, position, word)
       }
     }
   }
+}
 
+proof fn shown_by_word(search: Search, distinct: [Str], choice: Choice, branch: Branch) {
+  require has_same_words(search, distinct) and has_own_matches(search, distinct, choice)
+  require branch.id == choice.node and shows_hits(branch, distinct, choice.hits)
   claim search.shows_own_matches(branch)
 }
 
@@ -68,7 +71,8 @@ proof fn full_answers_are_right(
 
 proof fn answer_does_no_harm(search: Search, answer: FullAnswer) {
   require search.qualifies(answer.branch.id)
-    and is_branch_of(search, answer.branch.id, answer.branch)
+    and is_cut_from(search.index.tree, answer.branch)
+    and search.shows_earliest_matches(answer.branch)
   require search.lists_loans(answer.branch.id, answer.borrowed)
   claim search.has_every_word(answer) and search.stays_in_scope(answer)
 
@@ -76,7 +80,7 @@ proof fn answer_does_no_harm(search: Search, answer: FullAnswer) {
 }
 
 proof fn held_words_are_shown(search: Search, branch: Branch) {
-  require search.shows_own_matches(branch)
+  require search.shows_earliest_matches(branch)
   claim every word in search.words {
     if search.holds(branch.id, word) {
       any id in 0..search.index.tree.nodes.size { branch.shows(id, word) }
@@ -91,6 +95,7 @@ proof fn answers_are_right(search: Search, limit: Size?, best: [Ranked], answers
   require every at, answer in answers { is_answer_for(search, best[at], answer) }
   claim every entry in best { entry.borrow_count == 0 }
   claim every answer in answers { shows_every_word(search, answer.branch) } by {
+    all_are_earliest(search, answer.branch)
     held_words_are_shown(search, answer.branch)
   }
 

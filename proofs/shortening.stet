@@ -1,0 +1,137 @@
+// The engine picks which hits to show. These lemmas restate that in terms of an answer's matches.
+part of treesearch
+
+spec fn is_shortened(
+  choice: Choice,
+  distinct: [Str],
+  matches_shown: Size?,
+  branch: Branch,
+  left_out: Int,
+) -> Bool {
+  held_count = distinct.size - choice.borrow_count
+  branch.id == choice.node
+    and branch.match_count() + left_out == choice.hits.size
+    and branch.match_count()
+      == min(choice.hits.size, max(matches_shown else choice.hits.size, held_count))
+    and (shows_hits(branch, distinct, choice.hits)
+      or (matches_shown is not none and any shown: List<Hit> {
+        shortening.are_earliest(shown, choice.hits) and shows_hits(branch, distinct, shown)
+      }))
+}
+
+spec fn shows_right_matches(search: Search, branch: Branch, left_out: Int) -> Bool {
+  search.shows_earliest_matches(branch)
+    and search.shows_right_number(branch, left_out)
+    and (search.options.matches_shown is not none or search.shows_own_matches(branch))
+}
+
+proof fn shortened_by_word(
+  search: Search,
+  distinct: [Str],
+  choice: Choice,
+  branch: Branch,
+  left_out: Int,
+) {
+  require has_same_words(search, distinct) and has_own_matches(search, distinct, choice)
+  require are_in_order(choice.hits)
+    and choice.borrow_count == lacking_count(choice.hits, distinct.size)
+  require is_shortened(choice, distinct, search.options.matches_shown, branch, left_out)
+  claim shows_right_matches(search, branch, left_out)
+
+  same_held_count(search, distinct, choice)
+  same_match_count(search, distinct, choice)
+  if shows_hits(branch, distinct, choice.hits) {
+    shown_by_word(search, distinct, choice, branch)
+    all_are_earliest(search, branch)
+  }
+
+  prove every shown: List<Hit> {
+    if shortening.are_earliest(shown, choice.hits) and shows_hits(branch, distinct, shown) {
+      search.shows_earliest_matches(branch)
+    }
+  } by {
+    earliest_by_word(search, distinct, choice, shown, branch)
+  }
+}
+
+proof fn earliest_by_word(
+  search: Search,
+  distinct: [Str],
+  choice: Choice,
+  shown: [Hit],
+  branch: Branch,
+) {
+  require has_same_words(search, distinct) and has_own_matches(search, distinct, choice)
+  require shortening.are_earliest(shown, choice.hits)
+  require branch.id == choice.node and shows_hits(branch, distinct, shown)
+  claim search.shows_earliest_matches(branch)
+
+  prove every hit in shown { branch.shows_at(hit.node, hit.position, distinct[hit.word]) }
+  prove every hit in shown {
+    search.is_first_of_word(branch.id, hit.node, hit.position, distinct[hit.word])
+      or search.shows_all_before(branch, hit.node, hit.position)
+  } by {
+    if shortening.is_first_of_word(choice.hits, hit) {
+      same_first(search, distinct, choice, hit)
+    } else {
+      same_earlier_matches(search, distinct, choice, branch, hit)
+    }
+  }
+
+  prove every hit in choice.hits {
+    shown.has(hit) or shows_word_before(branch, hit.node, hit.position, distinct[hit.word])
+  }
+}
+
+proof fn same_first(search: Search, distinct: [Str], choice: Choice, hit: Hit) {
+  require has_own_matches(search, distinct, choice)
+  require hit.word < distinct.size and shortening.is_first_of_word(choice.hits, hit)
+  claim search.is_first_of_word(choice.node, hit.node, hit.position, distinct[hit.word])
+}
+
+proof fn same_earlier_matches(
+  search: Search,
+  distinct: [Str],
+  choice: Choice,
+  branch: Branch,
+  hit: Hit,
+) {
+  require has_same_words(search, distinct) and has_own_matches(search, distinct, choice)
+  require branch.id == choice.node and every earlier in choice.hits {
+    if earlier.place() < hit.place() {
+      branch.shows_at(earlier.node, earlier.position, distinct[earlier.word])
+    }
+  }
+
+  claim search.shows_all_before(branch, hit.node, hit.position)
+
+  prove every id: NodeId {
+    every position: Size {
+      every word: Text {
+        search.is_match(choice.node, id, position, word)
+          == pruning.has_hit(choice.hits, distinct, id, position, word)
+      }
+    }
+  }
+}
+
+proof fn all_are_earliest(search: Search, branch: Branch) {
+  require search.shows_own_matches(branch)
+  claim search.shows_earliest_matches(branch)
+}
+
+proof fn same_held_count(search: Search, distinct: [Str], choice: Choice) {
+  require has_same_words(search, distinct) and has_own_matches(search, distinct, choice)
+  claim search.held_count(choice.node) == distinct.size - lacking_count(choice.hits, distinct.size)
+
+  same_count(search, distinct, choice)
+  same_distinct_words(search, distinct)
+}
+
+proof fn same_match_count(search: Search, distinct: [Str], choice: Choice) {
+  require has_same_words(search, distinct) and has_own_matches(search, distinct, choice)
+  require are_in_order(choice.hits)
+  claim search.is_match_count(choice.node, choice.hits.size)
+
+  prove search.are_match_places(choice.node, choice.hits.map(hit => (hit.node, hit.position)))
+}
