@@ -33,6 +33,8 @@ pub fn choose(tree: Tree, query: Query) -> List<Choice> {
 
     // The verdicts are final on every node that the walk has passed.
     invariant every choice in choices { is_sound(tree, query, choices, choice) }
+
+    // None of those that qualify has been missed.
     invariant misses_none_from(tree, query, choices, reached(tree, stops, at))
     invariant are_unclaimed_from(tree, query, choices, unclaimed.hits(), reached(tree, stops, at))
 

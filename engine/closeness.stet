@@ -53,6 +53,7 @@ pub fn spread(tree: Tree, choice: Choice, word_count: Size) -> Size {
         are_widths(layout, i, word + 1, around_node[i], around_edge[i])
       }
 
+      // The other stops don't take this word into account yet.
       invariant every i in at..stops.size {
         are_widths(layout, i, word, around_node[i], around_edge[i])
       }
@@ -173,6 +174,8 @@ fn distances_to(holders: [Size], parents: [Size]) -> List<Int> {
 
   for at, parent in reverse parents {
     invariant every holder in holders { distances[holder] <= 0 }
+
+    // A parent stays no more than one edge farther than its child.
     invariant every child in 0..parents.size { distances[parents[child]] <= distances[child] + 1 }
 
     // A stop is no more than one edge farther than its parent.

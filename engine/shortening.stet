@@ -59,11 +59,4 @@ proof fn one_more_hit(hits: [Hit], at: Int, word_count: Int) {
   require 0 <= at < hits.size and hits[at].word < word_count
   claim lacking_count(hits[..at + 1], word_count)
     == lacking_count(hits[..at], word_count) - Int(not has_word(hits[..at], hits[at].word))
-
-  count_differs_at(
-    range_list(0, word_count),
-    hits[at].word,
-    word => not has_word(hits[..at + 1], word),
-    word => not has_word(hits[..at], word),
-  )
 }

@@ -95,7 +95,6 @@ proof fn answers_are_right(search: Search, limit: Size?, best: [Ranked], answers
   require every at, answer in answers { is_answer_for(search, best[at], answer) }
   claim every entry in best { entry.borrow_count == 0 }
   claim every answer in answers { shows_every_word(search, answer.branch) } by {
-    all_are_earliest(search, answer.branch)
     held_words_are_shown(search, answer.branch)
   }
 

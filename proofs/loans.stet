@@ -116,6 +116,7 @@ proof fn same_loans(search: Search, distinct: [Str], top: Int, loans: [Hit], bor
 
   claim search.lists_loans(top, borrowed)
 
+  // No place has two tokens, so loans of different words are at different places.
   prove every loan in borrowed {
     search.index.postings.has_token_at(loan.id, loan.position, loan.word)
   }

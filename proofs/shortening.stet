@@ -40,10 +40,7 @@ proof fn shortened_by_word(
 
   same_held_count(search, distinct, choice)
   same_match_count(search, distinct, choice)
-  if shows_hits(branch, distinct, choice.hits) {
-    shown_by_word(search, distinct, choice, branch)
-    all_are_earliest(search, branch)
-  }
+  if shows_hits(branch, distinct, choice.hits) { shown_by_word(search, distinct, choice, branch) }
 
   prove every shown: List<Hit> {
     if shortening.are_earliest(shown, choice.hits) and shows_hits(branch, distinct, shown) {
@@ -71,22 +68,10 @@ proof fn earliest_by_word(
     search.is_first_of_word(branch.id, hit.node, hit.position, distinct[hit.word])
       or search.shows_all_before(branch, hit.node, hit.position)
   } by {
-    if shortening.is_first_of_word(choice.hits, hit) {
-      same_first(search, distinct, choice, hit)
-    } else {
+    if not shortening.is_first_of_word(choice.hits, hit) {
       same_earlier_matches(search, distinct, choice, branch, hit)
     }
   }
-
-  prove every hit in choice.hits {
-    shown.has(hit) or shows_word_before(branch, hit.node, hit.position, distinct[hit.word])
-  }
-}
-
-proof fn same_first(search: Search, distinct: [Str], choice: Choice, hit: Hit) {
-  require has_own_matches(search, distinct, choice)
-  require hit.word < distinct.size and shortening.is_first_of_word(choice.hits, hit)
-  claim search.is_first_of_word(choice.node, hit.node, hit.position, distinct[hit.word])
 }
 
 proof fn same_earlier_matches(
@@ -113,11 +98,6 @@ proof fn same_earlier_matches(
       }
     }
   }
-}
-
-proof fn all_are_earliest(search: Search, branch: Branch) {
-  require search.shows_own_matches(branch)
-  claim search.shows_earliest_matches(branch)
 }
 
 proof fn same_held_count(search: Search, distinct: [Str], choice: Choice) {

@@ -128,6 +128,7 @@ proof fn scope_says_what_counts(
       scope.allows(hit) == counts(tree, options, hit.node, words[hit.word])
     }
   } by {
+    // The stop is in a skipped branch just if it comes before `skipped_until`.
     is_inside_until_reach(tree, hits, stops, at, options.skipped, scope.skipped_until)
 
     // The argument is the same for the kinds that the word is confined to.
