@@ -51,7 +51,7 @@ An `Answer` has three fields. Answers are ordered by `spread`, then by `span`, a
 - `span` is the length of the shortest run of the document's tokens that has a match of every word.
 
 ## Options
-`search_with` takes three options, which work alone, together and with a `limit`. Each search chooses its own, on the same index.
+`search_with` takes four options, which work alone, together and with a `limit`. Each search chooses its own, on the same index.
 
 ```stet
 import local/treesearch { Confinement, Index, Node, Options }
@@ -93,18 +93,43 @@ The parka's "red" isn't in a colour, and the duffel's own "coats" is in a review
 | `skipped` | No word counts in a node of one of these kinds, or anywhere below one. Such nodes never answer. |
 | `confined` | Each `word` only counts in a node of one of its `kinds`, or anywhere below one, even if that node is above the answer. |
 | `headings` | A node of one of these kinds lends the query words that count among its own tokens, and not its children's, to every node below it. |
+| `matches_shown` | Each answer's pruned tree is [shortened](#showing-only-a-few-matches) to this many matches. |
 
 - Skipping wins over confining. A word that's confined twice counts under a kind from either list, and one that's confined to no kinds counts nowhere. Confining a word that isn't in the query does nothing.
 - An occurrence that doesn't count is never a match, but adds to the length of a `span` that crosses it. Ids, paths, positions and sibling indexes are still those of the whole document.
 - A node answers if it's of one of the `kinds` and, once its answering descendants are set aside, its branch has at least one match and every word that it lacks is lent to it. An answer that borrows is set aside like any other. A heading lends to any number of answers, and may answer too.
 - An answer only borrows the words that it lacks. Each comes from the nearest heading above it that lends that word, at the word's first position there.
 
-A `FullAnswer` has an `Answer`'s three fields, and `borrowed`. That lists each borrowed `word`, its `position`, and the heading's `id`, `kind` and `label`, in document order. The `branch` still starts at the answering node, and shows only its own matches. Answers that borrow fewer words come first, and then the order is as above, with `spread` and `span` measuring only the words that weren't borrowed.
+A `FullAnswer` has an `Answer`'s three fields, `left_out` and `borrowed`. The last lists each borrowed `word`, its `position`, and the heading's `id`, `kind` and `label`, in document order. The `branch` still starts at the answering node, and shows only its own matches. Answers that borrow fewer words come first, and then the order is as above, with `spread` and `span` measuring only the words that weren't borrowed.
+
+### Showing only a few matches
+```stet
+import local/treesearch { Index, Node, Options }
+
+fn main() {
+  index = Index(Node { kind: "product", tokens: ["red", "red", "red", "wool", "wool"] })
+  for answer in index.search_with(["red", "wool"], ["product"], Options { matches_shown: 3 }) {
+    for found in answer.branch.matches { Console.print("{found.word} at {found.position}") }
+    if answer.left_out > 0 { Console.print("and {answer.left_out} more") }
+  }
+}
+```
+```
+red at 0
+red at 1
+wool at 3
+and 2 more
+```
+- A shortened tree keeps the first match of each word, and fills the room that's left with the earliest of the others, in document order. So an answer still shows every word that it doesn't borrow. **If the number is too small for that, even 0, it shows one match of each, which is more than you asked for.**
+- Each occurrence is one match, so a node may show only some of its own. A node that neither shows a match nor leads to one is left out, and the others keep their ids, order and sibling indexes.
+- `left_out` is how many of the answer's matches aren't shown. It's 0 if the tree is whole, as it always is without this option.
+- Borrowed words aren't matches. They're all listed, and don't count toward the number.
+- The same nodes answer, in the same order. `spread` and `span` measure all of an answer's matches, so they may come from some that aren't shown.
 
 ## Speed
-A search only visits the paths that lead to its words, and takes time in proportion to the nodes on them, times the number of words. It also holds and sorts every occurrence of those words. That holds with any options, except that their lists are read once, and finding who lends a word to a node takes a binary search. A `limit` only saves building the answers that it drops. There's no limit on a tree's depth or a query's length.
+A search only visits the paths that lead to its words, and takes time in proportion to the nodes on them, times the number of words. It also holds and sorts every occurrence of those words. That holds with any options, except that their lists are read once, and finding who lends a word to a node takes a binary search. A `limit` only saves building the answers that it drops, and `matches_shown` the nodes that it leaves out. There's no limit on a tree's depth or a query's length.
 
-On a catalog of a million nodes and five million tokens (bench/main.stet), indexing took 0.7 s. A search for two words took from 0.1 ms, if they were rare, to 0.6 s for 95,000 answers. One for the thousand commonest words took 12 s, so limit the length of queries that come from strangers. With all three options, a search with a million nested answers that each borrow a word took 1 s.
+On a catalog of a million nodes and five million tokens (bench/main.stet), indexing took 0.7 s. A search for two words took from 0.1 ms, if they were rare, to 0.6 s for 95,000 answers. One for the thousand commonest words took 12 s, so limit the length of queries that come from strangers. With the first three options, a search with a million nested answers that each borrow a word took 1 s. One that shortened an answer a million deep took 0.5 s, whether it showed a few matches or nearly all.
 
 ## What's proved
 These are proved for every tree, query and `limit`, and with any options. The claims are in treesearch.stet, and terms.stet defines most of their words.
@@ -119,9 +144,15 @@ These are proved for every tree, query and `limit`, and with any options. The cl
 - Every such node is returned, once, unless the `limit` has been reached. A query with no words finds nothing.
 
 **Pruned trees**
-- A pruned tree shows all of its answer's matches that aren't set aside, and no others. Each is at its own node and position, in order, and is there once.
+- A pruned tree only shows its answer's matches that aren't set aside, and without `matches_shown` it shows them all. Each is at its own node and position, in order, and is there once.
 - Each node sits under its own parent, and has its own kind, label and `sibling_index`.
 - Siblings are in their original order, and every node is a match or leads to one.
+
+**Shortening**
+- A tree shows the first match of each word, and only shows another if it shows all the earlier ones.
+- It shows just `matches_shown` matches, unless the answer has fewer, when it shows them all, or has more words of its own, when it shows one of each.
+- The matches that it shows, plus `left_out`, come to all of the answer's matches. Without the option, `left_out` is 0.
+- What's proved of which nodes answer, of borrowing and of ranking is about all the matches, shown or not, and doesn't depend on the number.
 
 **Borrowing**
 - An answer borrows just the words that it lacks, and lists them once each, in document order.
@@ -143,6 +174,6 @@ These are proved for every tree, query and `limit`, and with any options. The cl
 - `path_to` checks at run time that its id is in range, and panics if it isn't. It can't tell if an id came from another index, and then gives the path to some other node.
 - Speed isn't proved. It's measured by hand, and tests on very deep and very wide trees have to finish within a time limit.
 
-The tests also compare whole results with a slow, plain model that shares no code or definitions with the package or its claims. They do that at every `limit`, on random trees with and without options, on odd tokens such as the empty one, and on every tree of four nodes, two kinds and two words.
+The tests also compare whole results with a slow, plain model that shares no code or definitions with the package or its claims. They do that at every `limit` and `matches_shown`, on random trees with and without options, on odd tokens such as the empty one, and on every tree of four nodes, two kinds and two words.
 
-slow/importer.sh runs and proves the examples above in a program of its own, and then proves a caller's own claims about a search with no options. Run it after you change a proof, since an importer's `stet prove` proves some of the engine's claims again. That takes a few minutes.
+slow/importer.sh runs and proves the examples above in a program of its own, and then proves a caller's own claims about a search with no options, and about one that doesn't shorten its trees. Run it after you change a proof, since an importer's `stet prove` proves some of the engine's claims again. That takes a few minutes.

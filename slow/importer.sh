@@ -33,9 +33,17 @@ Duffel
   borrows coats from the aisle Coats
 END
 
+try_example 3 <<END
+red at 0
+red at 1
+wool at 3
+and 2 more
+END
+
 # An importer that uses no options can rely on what `search` claims, in the terms that it always had.
+# One that doesn't use `matches_shown` can still rely on whole trees.
 cat > src/main.stet <<END
-import local/treesearch { Answer, Index, Node, NodeId, Search }
+import local/treesearch { Answer, FullAnswer, Index, Node, NodeId, Options, Search }
 
 fn find(index: Index, words: [Str], kinds: [Str]) -> List<Answer> {
   spec search = Search { index, words, kinds }
@@ -58,9 +66,19 @@ fn find(index: Index, words: [Str], kinds: [Str]) -> List<Answer> {
   index.search(words, kinds)
 }
 
+fn find_with(index: Index, words: [Str], kinds: [Str]) -> List<FullAnswer> {
+  spec search = Search { index, words, kinds, options: Options { headings: ["aisle"] } }
+
+  claim every answer in result { search.has_every_word(answer) }
+  claim every answer in result { search.shows_own_matches(answer.branch) }
+
+  index.search_with(words, kinds, Options { headings: ["aisle"] })
+}
+
 fn main() {
   words: List<Text> = Env.args().map(arg => "{arg}")
   Console.print("{find(Index(Node { kind: "item" }), words, ["item"]).size}")
+  Console.print("{find_with(Index(Node { kind: "item" }), words, ["item"]).size}")
 }
 END
 
