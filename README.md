@@ -132,7 +132,7 @@ A search only visits the paths that lead to its words, and takes time in proport
 On a catalog of a million nodes and five million tokens (bench/main.stet), indexing took 0.7 s. A search for two words took from 0.1 ms, if they were rare, to 0.6 s for 95,000 answers. One for the thousand commonest words took 12 s, so limit the length of queries that come from strangers. With the first three options, a search with a million nested answers that each borrow a word took 1 s. One that shortened an answer a million deep took 0.5 s, whether it showed a few matches or nearly all.
 
 ## What's proved
-These are proved for every tree, query and `limit`, and with any options. The claims are in treesearch.stet, and terms.stet defines most of their words.
+These are proved for every tree, query and `limit`, and with any options. Most of the claims are in treesearch.stet, and terms.stet defines their terms.
 
 **The index**
 - It has just your tree's nodes, numbered in document order, each with its own kind, label and tokens.
@@ -140,37 +140,39 @@ These are proved for every tree, query and `limit`, and with any options. The cl
 
 **Which nodes answer**
 - Every answer shows each word in its pruned tree, or borrows it from a heading above. None comes from a skipped branch, or from outside the kinds that it's confined to, and no skipped node answers.
-- Every answer is of a permitted kind. Once its answering descendants are set aside, including those that a `limit` drops, it still has a match, and is lent every word that it lacks.
-- Every such node is returned, once, unless the `limit` has been reached. A query with no words finds nothing.
+- Every answer is of a permitted kind. Once the answers below it are set aside, even those that a `limit` drops, it still has a match, and it has or borrows every word.
+- Every node that meets those rules is returned, once, unless the `limit` has been reached. A query with no words finds nothing.
 
 **Pruned trees**
-- A pruned tree only shows its answer's matches that aren't set aside, and without `matches_shown` it shows them all. Each is at its own node and position, in order, and is there once.
+- A pruned tree shows only its answer's own matches, and none that belong to an answer below it. Without `matches_shown`, it shows them all.
+- Each match that's shown is there once, in order, at its own node and position.
 - Each node sits under its own parent, and has its own kind, label and `sibling_index`.
 - Siblings are in their original order, and every node is a match or leads to one.
 
 **Shortening**
-- A tree shows the first match of each word, and only shows another if it shows all the earlier ones.
-- It shows just `matches_shown` matches, unless the answer has fewer, when it shows them all, or has more words of its own, when it shows one of each.
+- A tree keeps the first match of each word that isn't borrowed. Any room that's left goes to the earliest of its other matches.
+- It shows `matches_shown` matches, or all of them if there are fewer. It only shows more when it has to, to keep one of each word.
 - The matches that it shows, plus `left_out`, come to all of the answer's matches. Without the option, `left_out` is 0.
-- What's proved of which nodes answer, of borrowing and of ranking is about all the matches, shown or not, and doesn't depend on the number.
+- Matches that aren't shown still count toward which nodes answer, what they borrow and how they rank.
 
 **Borrowing**
 - An answer borrows just the words that it lacks, and lists them once each, in document order.
 - Each is from the nearest heading that lends it, at its first position there, and has that heading's id, kind and label.
 
 **Ranking**
-- `spread` is the least possible: some set of the answer's matches has every word that isn't borrowed and is no more than that many edges across, and no such set is narrower.
-- `span` is the least possible: some run of that many tokens has one of the answer's matches for each of those words, and no shorter run does.
+- `spread` is the width, in edges, of the narrowest set of the answer's matches that has every word that isn't borrowed.
+- `span` is the length of the shortest run of tokens that has one of the answer's matches for each of those words.
 - Answers are sorted by how many words they borrow, then by `spread`, then by `span`, and then in document order.
 - A `limit` is never exceeded, and keeps the best: each node that it drops ranks after every answer that it keeps.
 
 **Ending**
 - All four calls end.
-- A search doesn't panic, and nor does `path_to` for any id that the index has. `Index(root)` only panics if the document has more than 2^56 tokens.
+- A search doesn't panic, and nor does `path_to` for any id that the index has.
+- `Index(root)` only panics to refuse a document for having too many tokens. Its limit is 2^56, but it isn't proved to accept every document within that. Tests index up to a million tokens.
 - None of them runs out of stack because a tree is deep.
 
 ### Where the proofs stop
-- They leave out running out of memory. An answer can be as deep as your tree, so your own recursion over it can still run out of stack.
+- They leave out running out of memory. An answer can be as deep as your tree, so your own recursion over it, or comparing two by `==`, can still run out of stack.
 - `path_to` checks at run time that its id is in range, and panics if it isn't. It can't tell if an id came from another index, and then gives the path to some other node.
 - Speed isn't proved. It's measured by hand, and tests on very deep and very wide trees have to finish within a time limit.
 
