@@ -1,6 +1,5 @@
-fn node(kind: Str, words: Str, take children: List<Node> = []) -> Node {
-  Node { kind, tokens: words.words().map(word => "{word}"), children }
-}
+// Worked examples of a search with no options.
+import ./tests/helpers { node, outline }
 
 fn paths_found(root: Node, query: Str, kinds: Str) -> List<List<Size>> {
   index = Index(root)
@@ -47,32 +46,24 @@ test "odd queries" {
   expect paths_found(root, "red", "") == []
 }
 
-// Writes each node as its index among its original siblings, its kind, its matches and its
-// children.
-fn sketch(branch: Branch) -> Text {
-  matches = branch.matches.map(found => " {found.word}@{found.position}").join("")
-  children = branch.children.map(child => " {sketch(child)}").join("")
-  "({branch.sibling_index} {branch.kind}{matches}{children})"
-}
-
-fn sketches(root: Node, query: Str, kinds: Str) -> List<Text> {
+fn outlines(root: Node, query: Str, kinds: Str) -> List<Text> {
   Index(root)
     .search(query.words().list(), kinds.words().list())
-    .map(answer => sketch(answer.branch))
+    .map(answer => outline(answer.branch))
 }
 
 test "a pruned tree has the matches and what connects them, in their original order" {
   fabric = node("list", "made of", [node("note", "silk"), node("note", "wool on wool")])
   coat = node("item", "coat", [node("note", "new"), fabric, node("note", "dark red")])
-  expect sketches(coat, "red wool", "item")
-    == ["(0 item (1 list (1 note wool@0 wool@2)) (2 note red@1))"]
+  expect outlines(coat, "red wool", "item")
+    == ["0 item#0 [2 list#1 [4 note#1 wool@0 wool@2]] [5 note#2 red@1]"]
 }
 
 test "an ancestor's pruned tree leaves out its answering descendants" {
   aisle = node("aisle", "", [node("item", "red wool")])
   root = node("shop", "wool", [aisle, node("item", "red")])
-  expect sketches(root, "red wool", "shop item")
-    == ["(0 item red@0 wool@1)", "(0 shop wool@0 (1 item red@0))"]
+  expect outlines(root, "red wool", "shop item")
+    == ["2 item#0 red@0 wool@1", "0 shop#0 wool@0 [3 item#1 red@0]"]
 }
 
 fn ranking(items: List<Node>) -> List<(Size, Size)> {
@@ -133,5 +124,5 @@ test "an ancestor that a limit keeps shows nothing of a descendant that it drops
   far = node("item", "", [node("note", "red"), node("note", "wool")])
   index = Index(node("shop", "red wool", [far]))
   kept = index.search(["red", "wool"], ["shop", "item"], limit: 1)
-  expect kept.map(answer => sketch(answer.branch)) == ["(0 shop red@0 wool@1)"]
+  expect kept.map(answer => outline(answer.branch)) == ["0 shop#0 red@0 wool@1"]
 }

@@ -1,52 +1,39 @@
 // Worked examples of a search's options.
-import treesearch { Borrowed, Confinement, Index, Node, Options }
-
-fn node(kind: Str, text: Str, take children: List<Node> = []) -> Node {
-  Node { kind, label: text, tokens: text.words().map(word => "{word}"), children }
-}
+import treesearch { Borrowed, Index, Node, Options }
+import ./helpers { confine, found, node, red_wool }
 
 fn shop() -> Index {
+  coats = node("aisle", "wool coats", [  // 2
+    node("product", "duffel", [  // 3
+      node("colour", "red"),
+      node("review", "warm and light"),
+      node("material", "boiled wool"),
+    ]),
+    node("product", "parka", [  // 7
+      node("colour", "navy"),
+      node("review", "great", [node("line", "suits my red wool hat")]),
+    ]),
+    node("product", "red cape"),  // 11
+  ])
+
   Index(node("shop", "", [
     node("dept", "women", [  // 1
-      node("aisle", "wool coats", [  // 2
-        node("product", "duffel", [  // 3
-          node("colour", "red"),
-          node("review", "warm and light"),
-          node("material", "boiled wool"),
-        ]),
-        node("product", "parka", [  // 7
-          node("colour", "navy"),
-          node("review", "great", [node("line", "suits my red wool hat")]),
-        ]),
-        node("product", "red cape"),  // 11
-      ]),
+      Node { ..coats, label: "Coats" },
       node("aisle", "hats", [node("product", "red wool beret for coats")]),  // 12 and 13
     ]),
   ]))
 }
 
-// Writes each answer as its id, its spread and span, and each borrowed word as
-// word@heading:position.
-fn found(
-  index: Index,
-  query: Str,
-  kinds: Str,
-  options: Options,
-  limit: Size? = none,
-) -> List<Text> {
-  index.search_with(query.words().list(), kinds.words().list(), options, limit).map(answer => {
-    loans = answer.borrowed.map(loan => " {loan.word}@{loan.id}:{loan.position}").join("")
-    "{answer.branch.id} ({answer.spread}, {answer.span}){loans}"
-  })
-}
-
-fn red_wool(options: Options) -> List<Text> { found(shop(), "red wool", "product", options) }
+// How the shop's products answer "red wool".
+const duffel = "3 product#0 [4 colour#0 red@0] [6 material#2 wool@1] (2, 6)"
+const parka = "7 product#1 [9 review#1 [10 line#0 red@2 wool@3]] (0, 2)"
+const beret = "13 product#0 red@0 wool@1 (0, 2)"
 
 test "no word counts in or below a skipped kind" {
-  expect red_wool(Options {}) == ["7 (0, 2)", "13 (0, 2)", "3 (2, 6)"]
-  expect red_wool(Options { skipped: ["review"] }) == ["13 (0, 2)", "3 (2, 6)"]
-  expect red_wool(Options { skipped: ["review", "absent", "review"] }) == ["13 (0, 2)", "3 (2, 6)"]
-  expect red_wool(Options { skipped: ["shop"] }) == []
+  expect red_wool(shop()) == [parka, beret, duffel]
+  expect red_wool(shop(), Options { skipped: ["review"] }) == [beret, duffel]
+  expect red_wool(shop(), Options { skipped: ["review", "absent", "review"] }) == [beret, duffel]
+  expect red_wool(shop(), Options { skipped: ["shop"] }) == []
 }
 
 test "ids and sibling indexes stay those of the whole document" {
@@ -57,53 +44,57 @@ test "ids and sibling indexes stay those of the whole document" {
 
 test "a skipped node doesn't answer, even if its kind is permitted" {
   expect found(shop(), "red wool", "product review line", Options { skipped: ["review"] })
-    == ["13 (0, 2)", "3 (2, 6)"]
-}
-
-fn confine(word: Str, kinds: Str) -> Confinement {
-  Confinement { word, kinds: kinds.words().map(kind => "{kind}") }
+    == [beret, duffel]
 }
 
 test "a confined word only counts in or below its kinds" {
-  expect red_wool(Options { confined: [confine("red", "colour")] }) == ["3 (2, 6)"]
-  expect red_wool(Options { confined: [confine("red", "colour absent colour")] }) == ["3 (2, 6)"]
-  expect red_wool(Options { confined: [confine("red", "colour review")] })
-    == ["7 (0, 2)", "3 (2, 6)"]
-  expect red_wool(Options { confined: [confine("red", "")] }) == []
+  expect red_wool(shop(), Options { confined: [confine("red", "colour")] }) == [duffel]
+  expect red_wool(shop(), Options { confined: [confine("red", "colour absent colour")] })
+    == [duffel]
+  expect red_wool(shop(), Options { confined: [confine("red", "colour review")] })
+    == [parka, duffel]
+  expect red_wool(shop(), Options { confined: [confine("red", "")] }) == []
 }
 
 test "the kind that a word is confined to may be above the answer" {
-  expect red_wool(Options { confined: [confine("red", "dept")] }) == red_wool(Options {})
+  expect red_wool(shop(), Options { confined: [confine("red", "dept")] }) == red_wool(shop())
 }
 
 test "confining a word that isn't in the query does nothing" {
-  expect red_wool(Options { confined: [confine("navy", each("colour", ""))] })
-    == red_wool(Options {})
+  expect red_wool(shop(), Options { confined: [confine("navy", each("colour", ""))] })
+    == red_wool(shop())
 }
 
 test "a word that's confined twice has both lists" {
-  expect red_wool(Options { confined: [confine("red", "colour"), confine("red", "review")] })
-    == ["7 (0, 2)", "3 (2, 6)"]
-  expect red_wool(Options { confined: [confine("red", "colour"), confine("red", "")] })
-    == ["3 (2, 6)"]
+  colour = confine("red", "colour")
+  expect red_wool(shop(), Options { confined: [colour, confine("red", "review")] })
+    == [parka, duffel]
+  expect red_wool(shop(), Options { confined: [colour, confine("red", "")] }) == [duffel]
 }
 
 test "skipping wins over confining" {
-  expect red_wool(Options { skipped: ["review"], confined: [confine("red", "colour review")] })
-    == ["3 (2, 6)"]
-  expect red_wool(Options { skipped: ["review"], confined: [confine("red", "line")] }) == []
+  no_reviews = Options { skipped: ["review"] }
+  expect red_wool(shop(), Options { ..no_reviews, confined: [confine("red", "colour review")] })
+    == [duffel]
+  expect red_wool(shop(), Options { ..no_reviews, confined: [confine("red", "line")] }) == []
 }
 
 test "an occurrence that doesn't count is no match, but lengthens a span" {
   index =
     Index(node("item", "", [node("colour", "red"), node("review", "red"), node("note", "wool")]))
   options = each(Options { skipped: ["review"] }, Options { confined: [confine("red", "colour")] })
-  expect found(index, "red wool", "item", options) == ["0 (2, 3)"]
+  expect found(index, "red wool", "item", options)
+    == ["0 item#0 [1 colour#0 red@0] [3 note#2 wool@0] (2, 3)"]
 }
 
 test "answers that borrow fewer words come first, and only their own words are measured" {
   options = Options { skipped: ["review"], headings: ["aisle"] }
-  all: List<Text> = ["13 (0, 5)", "3 (2, 6) coats@2:1", "11 (0, 1) wool@2:0 coats@2:1"]
+  all: List<Text> = [
+    "13 product#0 red@0 wool@1 coats@4 (0, 5)",
+    "{duffel} coats@2:1",
+    "11 product#2 red@0 (0, 1) wool@2:0 coats@2:1",
+  ]
+
   expect found(shop(), "red wool coats", "product", options) == all
   limit = each(0..=4)
   expect found(shop(), "red wool coats", "product", options, limit) == all.first_items(limit)
@@ -111,33 +102,43 @@ test "answers that borrow fewer words come first, and only their own words are m
 
 test "an answer needs a match of its own, and one that borrows is set aside" {
   expect found(shop(), "women coats", "aisle product", Options { headings: ["dept", "aisle"] })
-    == ["2 (0, 1) women@1:0", "13 (0, 1) women@1:0"]
+    == ["2 aisle#0 coats@1 (0, 1) women@1:0", "13 product#0 coats@4 (0, 1) women@1:0"]
 }
 
 test "a heading lends to any number of answers, and may answer too" {
   options = Options { headings: ["aisle"] }
-  expect found(shop(), "wool coats", "aisle product", options)
-    == ["2 (0, 2)", "13 (0, 4)", "3 (0, 1) coats@2:1", "7 (0, 1) coats@2:1"]
+  expect found(shop(), "wool coats", "aisle product", options) == [
+    "2 aisle#0 wool@0 coats@1 (0, 2)",
+    "13 product#0 wool@1 coats@4 (0, 4)",
+    "3 product#0 [6 material#2 wool@1] (0, 1) coats@2:1",
+    "7 product#1 [9 review#1 [10 line#0 wool@3]] (0, 1) coats@2:1",
+  ]
 
   answers = shop().search_with(["wool", "coats"], ["aisle", "product"], options)
   expect answers[0].branch.children.is_empty()
   expect answers[2].borrowed
-    == [Borrowed { word: "coats", position: 1, id: 2, kind: "aisle", label: "wool coats" }]
+    == [Borrowed { word: "coats", position: 1, id: 2, kind: "aisle", label: "Coats" }]
 }
 
 test "a heading only lends the words that count in it" {
   options = Options { headings: ["aisle"] }
-  expect found(shop(), "red coats", "aisle product", options)
-    == ["13 (0, 5)", "3 (0, 1) coats@2:1", "7 (0, 1) coats@2:1", "11 (0, 1) coats@2:1"]
+  expect found(shop(), "red coats", "aisle product", options) == [
+    "13 product#0 red@0 coats@4 (0, 5)",
+    "3 product#0 [4 colour#0 red@0] (0, 1) coats@2:1",
+    "7 product#1 [9 review#1 [10 line#0 red@2]] (0, 1) coats@2:1",
+    "11 product#2 red@0 (0, 1) coats@2:1",
+  ]
 
   confined = Options { ..options, confined: [confine("coats", "product")] }
-  expect found(shop(), "red coats", "aisle product", confined) == ["13 (0, 5)"]
+  expect found(shop(), "red coats", "aisle product", confined)
+    == ["13 product#0 red@0 coats@4 (0, 5)"]
 }
 
 test "a word comes from the nearest heading above, and not from a heading's children" {
   inner = node("section", "x a a", [node("title", "b d"), node("para", "c")])
   index = Index(node("section", "a b a", [inner]))
   options = Options { headings: ["section", "title"] }
-  expect found(index, each("c a b", "c a b a"), "para", options) == ["3 (0, 1) b@0:1 a@1:1"]
+  expect found(index, each("c a b", "c a b a"), "para", options)
+    == ["3 para#1 c@0 (0, 1) b@0:1 a@1:1"]
   expect found(index, "c d", "para", options) == []
 }
