@@ -142,3 +142,73 @@ test "a word comes from the nearest heading above, and not from a heading's chil
     == ["3 para#1 c@0 (0, 1) b@0:1 a@1:1"]
   expect found(index, "c d", "para", options) == []
 }
+
+test "a close answer gives way to a permitted node below it that borrows, which ranks lower" {
+  index = Index(node("book", "", [
+    node("section", "refund", [node("para", "policy")]),                               // 1 and 2
+    node("section", "", [node("para", "refund of any fee"), node("para", "policy")]),  // 3 to 5
+  ]))
+
+  close = "1 section#0 refund@0 [2 para#0 policy@0] (1, 2)"
+  far = "3 section#1 [4 para#0 refund@0] [5 para#1 policy@0] (2, 5)"
+  expect found(index, "refund policy", "section para") == [close, far]
+
+  options = Options { headings: ["section"] }
+  expect found(index, "refund policy", "section para", options)
+    == [far, "2 para#0 policy@0 (0, 1) refund@1:0"]
+  expect found(index, "refund policy", "section para", options, limit: 1) == [far]
+  expect found(index, "refund policy", "section", options) == [close, far]
+}
+
+test "kinds and words in options match exactly, so a misspelled one does nothing" {
+  index = Index(node("product", "wool", [node("review", "red")]))
+  whole = "0 product#0 wool@0 [1 review#0 red@0] (1, 2)"
+  expect red_wool(index) == [whole]
+  expect red_wool(index, Options { skipped: ["Review"] }) == [whole]
+  expect red_wool(index, Options { confined: [confine("Red", "colour")] }) == [whole]
+  expect red_wool(index, Options { skipped: ["review"] }) == []
+  expect red_wool(index, Options { confined: [confine("red", "colour")] }) == []
+}
+
+fn coats_aisle() -> Index {
+  Index(node("aisle", "coats", [
+    node("product", "red zip wool wool", [  // 1
+      node("review", "coats"),
+      node("colour", "red red"),
+    ]),
+    node("product", "wool coats", [node("colour", "red")]),  // 4 and 5
+    node("product", "red wool"),                             // 6
+  ]))
+}
+
+fn all_four_options(matches_shown: Size) -> Options {
+  Options {
+    skipped: ["review"],
+    confined: [confine("red", "colour")],
+    headings: ["aisle"],
+    matches_shown,
+  }
+}
+
+test "all four options work together, and the largest limit is the same as none" {
+  limit: Size? = each(none, 1 << 56)
+  expect found(coats_aisle(), "red wool coats", "product", all_four_options(3), limit) == [
+    "4 product#1 wool@0 coats@1 [5 colour#0 red@0] (1, 3)",
+    "1 product#0 wool@2 wool@3 [3 colour#1 red@0] (1, 3) coats@0:0 +1",
+  ]
+}
+
+test "showing no matches still shows one of each word that isn't borrowed" {
+  expect found(coats_aisle(), "red wool coats", "product", all_four_options(0)) == [
+    "4 product#1 wool@0 coats@1 [5 colour#0 red@0] (1, 3)",
+    "1 product#0 wool@2 [3 colour#1 red@0] (1, 3) coats@0:0 +2",
+  ]
+}
+
+test "the largest limit is the same as none in a search with no options" {
+  answers = coats_aisle().search(["red", "wool"], ["product"], limit: 1 << 56)
+  expect answers.map(answer => (answer.branch.id, answer.spread, answer.span))
+    == [(6, 0, 2), (1, 0, 3), (4, 1, 3)]
+  expect answers == coats_aisle().search(["red", "wool"], ["product"])
+  expect found(coats_aisle(), "red wool", "product", limit: 1 << 56) == red_wool(coats_aisle())
+}

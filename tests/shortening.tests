@@ -82,6 +82,11 @@ test "spread and span still measure the matches that are left out" {
   ]
 }
 
+test "a shortened tree may not show the matches that earned its rank" {
+  index = Index(node("product", "red hat in wool or red wool"))
+  expect red_wool(index, Options { matches_shown: 2 }) == ["0 product#0 red@0 wool@3 (0, 2) +2"]
+}
+
 test "a word's first match is kept in place of an earlier repeat of another" {
   index = Index(node("product", "red red red", [node("note", "red"), node("note", "wool wool")]))
   expect red_wool(index, Options { matches_shown: 2 })
