@@ -3,8 +3,16 @@ import random
 import treesearch { Answer, Branch, Confinement, FullAnswer, Index, Node, Options }
 import ./model
 
+// Checks one search against the model, and then each way to vary it against that search.
 fn expect_agreement(root: Node, words: [Str], kinds: [Str], options: Options = Options {}) {
   index = Index(root)
+  expect_as_in_model(root, index, words, kinds, options)
+  expect_limits_keep_the_start(index, words, kinds, options)
+  expect_shortening_as_in_model(index, words, kinds, options)
+  if options == Options {} { expect_plain_search_agrees(index, words, kinds) }
+}
+
+fn expect_as_in_model(root: Node, index: Index, words: [Str], kinds: [Str], options: Options) {
   nodes = model.blanked(model.locate(root), options)
   expected = model.answers(nodes, words, kinds, options.headings).sorted_by(
     answer => (
@@ -22,44 +30,41 @@ fn expect_agreement(root: Node, words: [Str], kinds: [Str], options: Options = O
     expect found[at].spread == model.spread(answer, answer.held)
     expect found[at].span == model.span(nodes, answer, answer.held)
   }
+}
 
-  for limit in 0..=expected.size + 1 {
-    expect index.search_with(words, kinds, options, limit) == found.first_items(limit)
-  }
-
-  for wanted in 0..=(found.map(answer => match_count(answer.branch)).max() else 0) + 1 {
-    expect_shortened(index, words, kinds, Options { ..options, matches_shown: wanted }, found)
-  }
-
-  if options == Options {} {
-    plain = found.map(full => Answer { branch: full.branch, spread: full.spread, span: full.span })
-    expect index.search(words, kinds) == plain
-    for limit in 0..=found.size + 1 {
-      expect index.search(words, kinds, limit) == plain.first_items(limit)
-    }
+fn expect_limits_keep_the_start(index: Index, words: [Str], kinds: [Str], options: Options) {
+  all = index.search_with(words, kinds, options)
+  for limit in 0..=all.size + 1 {
+    expect index.search_with(words, kinds, options, limit) == all.first_items(limit)
   }
 }
 
-// `whole` has the answers of the same search, with nothing left out.
-fn expect_shortened(
-  index: Index,
-  words: [Str],
-  kinds: [Str],
-  options: Options,
-  whole: [FullAnswer],
-) {
-  found = index.search_with(words, kinds, options)
-  expect found.size == whole.size
-  for at, answer in found {
-    branch = whole[at].branch
-    expect answer.branch.id == branch.id
-    expect FullAnswer { ..answer, branch, left_out: 0 } == whole[at]
-    expect rows_of(answer.branch, []) == model.shortened(rows_of(branch, []), options.matches_shown)
-    expect match_count(answer.branch) + answer.left_out == match_count(branch)
-  }
+// Tries each `matches_shown` until there's room to spare, at every limit.
+fn expect_shortening_as_in_model(index: Index, words: [Str], kinds: [Str], options: Options) {
+  whole = index.search_with(words, kinds, options)
+  for wanted in 0..=(whole.map(answer => match_count(answer.branch)).max() else 0) + 1 {
+    shortening = Options { ..options, matches_shown: wanted }
+    found = index.search_with(words, kinds, shortening)
+    expect found.size == whole.size
+    for at, answer in found {
+      branch = whole[at].branch
+      expect answer.branch.id == branch.id
+      expect FullAnswer { ..answer, branch, left_out: 0 } == whole[at]
+      expect rows_of(answer.branch, []) == model.shortened(rows_of(branch, []), wanted)
+      expect match_count(answer.branch) + answer.left_out == match_count(branch)
+    }
 
-  for limit in 0..=found.size + 1 {
-    expect index.search_with(words, kinds, options, limit) == found.first_items(limit)
+    expect_limits_keep_the_start(index, words, kinds, shortening)
+  }
+}
+
+// `search` gives what `search_with` does with no options, at every limit.
+fn expect_plain_search_agrees(index: Index, words: [Str], kinds: [Str]) {
+  all = index.search_with(words, kinds, Options {})
+    .map(full => Answer { branch: full.branch, spread: full.spread, span: full.span })
+  expect index.search(words, kinds) == all
+  for limit in 0..=all.size + 1 {
+    expect index.search(words, kinds, limit) == all.first_items(limit)
   }
 }
 

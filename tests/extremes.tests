@@ -119,11 +119,13 @@ test "each of 100,000 nodes is found by its own word, with every option" {
   words: List<Text> = List.filled_by(100_000, number => "word{number}")
   items = words.map(word => Node { kind: "item", tokens: [word] })
   index = Index(Node { kind: "shop", tokens: ["sale"], children: items })
+  matches_shown: Size? = each(0, none)
   for at, word in words {
     options = Options {
       skipped: ["review"],
       confined: [Confinement { word, kinds: ["item"] }],
       headings: ["shop", "item"],
+      matches_shown,
     }
 
     expect index.search_with([word, "sale"], ["item"], options)
