@@ -62,14 +62,16 @@ pub spec fn Search.is_match(self, top: Int, id: Int, position: Int, word: Str) -
 // Whether each of the answers ranks before the node `top`, by its true spread and span.
 pub spec fn Search.ranks_after(self, top: Int, answers: [Answer]) -> Bool {
   any rank: (Size, Size, NodeId) {
-    rank.2 == top and @is_rank(rank) and every answer in answers { answer.rank() < rank }
+    (_, _, node) = rank
+    node == top and @is_rank(rank) and every answer in answers { answer.rank() < rank }
   }
 }
 
 // The same, where the number of words that it borrows comes first.
 pub spec fn Search.ranks_after_full(self, top: Int, answers: [FullAnswer]) -> Bool {
   any rank: (Size, Size, Size, NodeId) {
-    rank.3 == top and @is_full_rank(rank) and every answer in answers { answer.rank() < rank }
+    (_, _, _, node) = rank
+    node == top and @is_full_rank(rank) and every answer in answers { answer.rank() < rank }
   }
 }
 

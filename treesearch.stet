@@ -11,7 +11,7 @@ import ./engine/distance { are_close }
 import ./engine/lending { Lenders, offers_among }
 import ./engine/postings { Hit, Postings, are_distinct, are_in_order, has_word, lacking_count }
 import ./engine/pruning { is_cut_from, prune }
-import ./engine/ranking { Ranked, best_of, borrowed_by }
+import ./engine/ranking { Rank, Ranked, best_of, borrowed_by }
 import ./engine/scope { hits_that_count }
 import ./engine/shortening { hits_to_show }
 import ./engine/tree { Tree, flatten, most_tokens, too_many_tokens }
@@ -154,7 +154,7 @@ pub fn Index.search(self, words: [Str], kinds: [Str], limit: Size? = none) -> Li
     choice = found.choices[entry.at]
     branch = prune(@tree, choice.node, choice.hits, found.words)
     proof shown_by_word(search, found.words, choice, branch)
-    answers.push(Answer { branch, spread: entry.spread, span: entry.span })
+    answers.push(Answer { branch, spread: entry.rank.spread, span: entry.rank.span })
   }
 
   proof answers_are_right(search, limit, found.best, answers)
@@ -240,7 +240,13 @@ pub fn Index.search_with(
     borrowed = borrowed_by(@tree, found.lenders, choice, found.words)
     proof shortened_by_word(search, found.words, choice, branch, left_out)
     proof borrowed_by_word(search, found.words, found.lenders, choice, borrowed)
-    answers.push(FullAnswer { branch, spread: entry.spread, span: entry.span, borrowed, left_out })
+    answers.push(FullAnswer {
+      branch,
+      spread: entry.rank.spread,
+      span: entry.rank.span,
+      borrowed,
+      left_out,
+    })
   }
 
   proof full_answers_are_right(search, limit, found.best, answers)

@@ -33,8 +33,13 @@ pub data FullAnswer {
 // A query word, its position among a heading's tokens, and that heading's id, kind and label.
 pub data Borrowed { word: Text, position: Size, id: NodeId, kind: Text, label: Text }
 
+// What answers are sorted by. Ranks compare field by field, in this order, and the least is best.
+pub data Rank { borrow_count: Size, spread: Size, span: Size, node: NodeId }
+
+Rank is Ordered
+
 // `at` is a choice's index. Its tree isn't built yet, since it may be past the limit.
-pub data Ranked { borrow_count: Size, spread: Size, span: Size, node: NodeId, at: Size }
+pub data Ranked { rank: Rank, at: Size }
 
 pub fn best_of(tree: Tree, choices: [Choice], word_count: Size, limit: Size?) -> List<Ranked> {
   proved require are_last_first(choices)
@@ -71,7 +76,7 @@ fn ranked(tree: Tree, choices: [Choice], word_count: Size) -> List<Ranked> {
   proved require every choice in choices { is_complete(tree, choice, word_count) }
   claim result.size == choices.size
   claim every entry in result {
-    entry.at < choices.size and is_rank_of(tree, choices[entry.at], entry.rank())
+    entry.at < choices.size and is_rank_of(tree, choices[entry.at], entry.rank)
   }
 
   claim every at in 0..choices.size {
@@ -84,24 +89,28 @@ fn ranked(tree: Tree, choices: [Choice], word_count: Size) -> List<Ranked> {
   ranking.reserve(choices.size)
   for at, choice in choices {
     invariant ranking.size == at
-      and every i, entry in ranking { entry.at == i and is_rank_of(tree, choices[i], entry.rank()) }
+      and every i, entry in ranking { entry.at == i and is_rank_of(tree, choices[i], entry.rank) }
 
     spread = closeness.spread(tree, choice, word_count)
     span = closeness.span(tree, choice.hits, word_count)
-    ranking.push(Ranked { borrow_count: choice.borrow_count, spread, span, node: choice.node, at })
+    rank = Rank { borrow_count: choice.borrow_count, spread, span, node: choice.node }
+    ranking.push(Ranked { rank, at })
   }
 
-  ranking.sort_by(entry => entry.rank())
+  ranking.sort_by(entry => entry.rank)
   ranking
 }
 
-pub fn Ranked.rank(self) -> (Size, Size, Size, NodeId) { (@borrow_count, @spread, @span, @node) }
-
+// Importers' claims use these two ranks as tuples, so they can't be Ranks. In both, the node's id
+// is last, and breaks ties by document order.
 pub spec fn Answer.rank(self) -> (Int, Int, Int) { (@spread, @span, @branch.id) }
 
 pub spec fn FullAnswer.rank(self) -> (Int, Int, Int, Int) {
   (@borrowed.size, @spread, @span, @branch.id)
 }
+
+// A rank as the public claims write it.
+pub spec fn Rank.as_tuple(self) -> (Int, Int, Int, Int) { (@borrow_count, @spread, @span, @node) }
 
 pub spec fn can_borrow(lenders: Lenders, choice: Choice, word_count: Int) -> Bool {
   choice.borrow_count == lacking_count(choice.hits, word_count) and every word in 0..word_count {
@@ -116,12 +125,11 @@ pub spec fn is_complete(tree: Tree, choice: Choice, word_count: Int) -> Bool {
     and closeness.are_in_reading_order(tree, choice.hits)
 }
 
-pub spec fn is_rank_of(tree: Tree, choice: Choice, rank: (Int, Int, Int, Int)) -> Bool {
-  (borrow_count, spread, span, node) = rank
-  node == choice.node
-    and borrow_count == choice.borrow_count
-    and closeness.is_spread(tree, choice.hits, spread)
-    and closeness.is_span(tree, choice.hits, span)
+pub spec fn is_rank_of(tree: Tree, choice: Choice, rank: Rank) -> Bool {
+  rank.node == choice.node
+    and rank.borrow_count == choice.borrow_count
+    and closeness.is_spread(tree, choice.hits, rank.spread)
+    and closeness.is_span(tree, choice.hits, rank.span)
 }
 
 // Whether the entries are in order, and a choice is only left out because the limit is taken up by
@@ -130,7 +138,7 @@ pub spec fn are_best_of(tree: Tree, choices: [Choice], limit: Size?, best: [Rank
   best.size == min(limit else choices.size, choices.size)
     and are_sorted(best)
     and (every entry in best {
-      entry.at < choices.size and is_rank_of(tree, choices[entry.at], entry.rank())
+      entry.at < choices.size and is_rank_of(tree, choices[entry.at], entry.rank)
     })
     and every choice in choices {
       has_entry_at(best, choice.node) or (limit == best.size and ranks_after(tree, choice, best))
@@ -140,23 +148,21 @@ pub spec fn are_best_of(tree: Tree, choices: [Choice], limit: Size?, best: [Rank
 pub spec fn are_sorted(entries: [Ranked]) -> Bool {
   every j in 0..entries.size {
     every i in 0..j {
-      entries[i].node != entries[j].node and entries[i].rank() < entries[j].rank()
+      entries[i].rank.node != entries[j].rank.node and entries[i].rank < entries[j].rank
     }
   }
 }
 
 pub spec fn ranks_after(tree: Tree, choice: Choice, entries: [Ranked]) -> Bool {
-  any rank: (Size, Size, Size, NodeId) {
-    is_rank_of(tree, choice, rank) and all_beat(entries, rank)
-  }
+  any rank: Rank { is_rank_of(tree, choice, rank) and all_beat(entries, rank) }
 }
 
-pub spec fn all_beat(entries: [Ranked], rank: (Int, Int, Int, Int)) -> Bool {
-  every entry in entries { entry.rank() < rank }
+pub spec fn all_beat(entries: [Ranked], rank: Rank) -> Bool {
+  every entry in entries { entry.rank < rank }
 }
 
 pub spec fn has_entry_at(entries: [Ranked], id: Int) -> Bool {
-  any entry in entries { entry.node == id }
+  any entry in entries { entry.rank.node == id }
 }
 
 pub spec fn lists_loans(

@@ -8,8 +8,8 @@ spec fn Shortlist.is_for(self, search: Search) -> Bool {
     and (every choice in @choices { is_ready(search, @words, @lenders, choice) })
     and every entry in @best {
       entry.at < @choices.size
-        and entry.node == @choices[entry.at].node
-        and entry.borrow_count == @choices[entry.at].borrow_count
+        and entry.rank.node == @choices[entry.at].node
+        and entry.rank.borrow_count == @choices[entry.at].borrow_count
     }
 }
 
@@ -18,16 +18,16 @@ spec fn is_branch_of(search: Search, top: Int, branch: Branch) -> Bool {
 }
 
 spec fn is_answer_for(search: Search, entry: Ranked, answer: Answer) -> Bool {
-  is_branch_of(search, entry.node, answer.branch)
-    and answer.spread == entry.spread
-    and answer.span == entry.span
+  is_branch_of(search, entry.rank.node, answer.branch)
+    and answer.spread == entry.rank.spread
+    and answer.span == entry.rank.span
 }
 
 spec fn is_full_answer_for(search: Search, entry: Ranked, answer: FullAnswer) -> Bool {
   is_cut_from(search.index.tree, answer.branch)
     and shows_right_matches(search, answer.branch, answer.left_out)
-    and answer.rank() == entry.rank()
-    and search.lists_loans(entry.node, answer.borrowed)
+    and answer.rank() == entry.rank.as_tuple()
+    and search.lists_loans(entry.rank.node, answer.borrowed)
 }
 
 spec fn shows_hits(branch: Branch, distinct: [Str], hits: [Hit]) -> Bool {
@@ -66,7 +66,7 @@ proof fn full_answers_are_right(
     }
   }
 
-  prove every at, entry in best { answers[at].branch.id == entry.node }
+  prove every at, entry in best { answers[at].branch.id == entry.rank.node }
 }
 
 proof fn answer_does_no_harm(search: Search, answer: FullAnswer) {
@@ -93,7 +93,7 @@ proof fn answers_are_right(search: Search, limit: Size?, best: [Ranked], answers
   require search.options.headings.size == 0
   require are_best(search, limit, best) and answers.size == best.size
   require every at, answer in answers { is_answer_for(search, best[at], answer) }
-  claim every entry in best { entry.borrow_count == 0 }
+  claim every entry in best { entry.rank.borrow_count == 0 }
   claim every answer in answers { shows_every_word(search, answer.branch) } by {
     held_words_are_shown(search, answer.branch)
   }
@@ -105,17 +105,19 @@ proof fn answers_are_right(search: Search, limit: Size?, best: [Ranked], answers
   }
 
   prove every at, entry in best {
-    answers[at].branch.id == entry.node and entry.borrow_count == 0
+    answers[at].branch.id == entry.rank.node and entry.rank.borrow_count == 0
   } by {
-    nothing_is_borrowed(search, entry.node)
+    nothing_is_borrowed(search, entry.rank.node)
   }
 
-  prove every rank: (Size, Size, Size, NodeId) {
-    if search.qualifies(rank.3) and search.is_full_rank(rank) and ranking.all_beat(best, rank) {
-      search.ranks_after(rank.3, answers)
+  prove every rank: Rank {
+    if search.qualifies(rank.node)
+        and search.is_full_rank(rank.as_tuple())
+        and ranking.all_beat(best, rank) {
+      search.ranks_after(rank.node, answers)
     }
   } by {
-    nothing_is_borrowed(search, rank.3)
+    nothing_is_borrowed(search, rank.node)
   }
 }
 

@@ -7,7 +7,7 @@ spec fn are_best(search: Search, limit: Size?, best: [Ranked]) -> Bool {
   ranking.are_sorted(best)
     and best.size <= (limit else best.size)
     and (every entry in best {
-      search.qualifies(entry.node) and search.is_full_rank(entry.rank())
+      search.qualifies(entry.rank.node) and search.is_full_rank(entry.rank.as_tuple())
     })
     and every id in 0..search.index.tree.nodes.size {
       if search.qualifies(id) and not ranking.has_entry_at(best, id) {
@@ -17,8 +17,8 @@ spec fn are_best(search: Search, limit: Size?, best: [Ranked]) -> Bool {
 }
 
 spec fn ranks_after_best(search: Search, top: Int, best: [Ranked]) -> Bool {
-  any rank: (Size, Size, Size, NodeId) {
-    rank.3 == top and search.is_full_rank(rank) and ranking.all_beat(best, rank)
+  any rank: Rank {
+    rank.node == top and search.is_full_rank(rank.as_tuple()) and ranking.all_beat(best, rank)
   }
 }
 
@@ -42,23 +42,26 @@ proof fn ranks_by_word(
   claim are_best(search, limit, best)
 
   prove every choice in choices {
-    every rank: (Size, Size, Size, NodeId) {
-      if ranking.is_rank_of(tree, choice, rank) { search.is_full_rank(rank) }
+    every rank: Rank {
+      if ranking.is_rank_of(tree, choice, rank) { search.is_full_rank(rank.as_tuple()) }
     }
   } by {
     same_rank(search, distinct, choice, rank)
   }
 }
 
-proof fn same_rank(search: Search, distinct: [Str], choice: Choice, rank: (Int, Int, Int, Int)) {
+proof fn same_rank(search: Search, distinct: [Str], choice: Choice, rank: Rank) {
   require has_same_words(search, distinct) and has_own_matches(search, distinct, choice)
   require choice.borrow_count == lacking_count(choice.hits, distinct.size)
   require ranking.is_rank_of(search.index.tree, choice, rank)
-  claim search.is_full_rank(rank)
+  claim search.is_full_rank(rank.as_tuple())
 
-  prove rank.0 == search.lacking_count(choice.node) by { same_count(search, distinct, choice) }
-  prove search.is_spread(choice.node, rank.1) by { same_sets(search, distinct, choice) }
-  prove search.is_span(choice.node, rank.2) by { same_runs(search, distinct, choice) }
+  prove rank.borrow_count == search.lacking_count(choice.node) by {
+    same_count(search, distinct, choice)
+  }
+
+  prove search.is_spread(choice.node, rank.spread) by { same_sets(search, distinct, choice) }
+  prove search.is_span(choice.node, rank.span) by { same_runs(search, distinct, choice) }
 }
 
 proof fn same_count(search: Search, distinct: [Str], choice: Choice) {
