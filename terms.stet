@@ -59,7 +59,11 @@ pub spec fn Search.is_match(self, top: Int, id: Int, position: Int, word: Str) -
   @counts_at(id, position, word) and @is_left_to(top, id)
 }
 
-// Whether each of the answers ranks before the node `top`, by its true spread and span.
+// A rank has two shapes, and so has each term about one. An Answer's is (spread, span, node), and a
+// FullAnswer's puts the number of borrowed words in front of those. Importers' claims use both
+// shapes, so both stay. The "full" terms differ only in that number.
+
+// Whether each of the answers ranks before the node `top`, by its true rank.
 pub spec fn Search.ranks_after(self, top: Int, answers: [Answer]) -> Bool {
   any rank: (Size, Size, NodeId) {
     (_, _, node) = rank
@@ -67,12 +71,19 @@ pub spec fn Search.ranks_after(self, top: Int, answers: [Answer]) -> Bool {
   }
 }
 
-// The same, where the number of words that it borrows comes first.
 pub spec fn Search.ranks_after_full(self, top: Int, answers: [FullAnswer]) -> Bool {
   any rank: (Size, Size, Size, NodeId) {
     (_, _, _, node) = rank
     node == top and @is_full_rank(rank) and every answer in answers { answer.rank() < rank }
   }
+}
+
+// Whether a rank has the true spread and span of its node.
+pub spec fn Search.is_rank(self, rank: (Int, Int, Int)) -> Bool {
+  opaque
+
+  (spread, span, top) = rank
+  @is_spread(top, spread) and @is_span(top, span)
 }
 
 // Whether a rank has the number of words that its node lacks, and then its true spread and span.
@@ -94,14 +105,6 @@ pub spec fn without_repeats(words: [Str]) -> [Str] {
   last = words.last() else return []
   earlier = without_repeats(words[..words.size - 1])
   if earlier.has(last) { earlier } else { earlier + [last] }
-}
-
-// Whether a rank has the true spread and span of its node.
-pub spec fn Search.is_rank(self, rank: (Int, Int, Int)) -> Bool {
-  opaque
-
-  (spread, span, top) = rank
-  @is_spread(top, spread) and @is_span(top, span)
 }
 
 // Whether some nodes that have a match of every word that `top` holds are within this many edges of
@@ -295,12 +298,4 @@ pub spec fn Search.stays_in_scope(self, answer: FullAnswer) -> Bool {
         }
       }
     }
-}
-
-spec fn has_answer_at(answers: [Answer], id: Int) -> Bool {
-  any answer in answers { answer.branch.id == id }
-}
-
-spec fn has_full_answer_at(answers: [FullAnswer], id: Int) -> Bool {
-  any answer in answers { answer.branch.id == id }
 }

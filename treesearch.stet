@@ -118,11 +118,8 @@ pub fn Index.search(self, words: [Str], kinds: [Str], limit: Size? = none) -> Li
     }
   }
 
-  // Only the nodes that qualify are returned, and one is only left out if the limit is reached.
+  // Only the nodes that qualify are returned.
   claim every answer in result { search.qualifies(answer.branch.id) }
-  claim every id in 0..@tree.nodes.size {
-    if search.qualifies(id) and not has_answer_at(result, id) { limit == result.size }
-  }
 
   // Each shows just the matches that are left to it, even if the limit drops its descendants.
   claim every answer in result { search.shows_own_matches(answer.branch) }
@@ -137,10 +134,12 @@ pub fn Index.search(self, words: [Str], kinds: [Str], limit: Size? = none) -> Li
     }
   }
 
-  // A limit keeps the best.
+  // A node that qualifies is only left out if the limit is taken up by better ones.
   claim if limit is some(most) { result.size <= most }
   claim every id in 0..@tree.nodes.size {
-    if search.qualifies(id) and not has_answer_at(result, id) { search.ranks_after(id, result) }
+    if search.qualifies(id) and not result.any(answer => answer.branch.id == id) {
+      limit == result.size and search.ranks_after(id, result)
+    }
   }
 
   // That includes running out of stack, however deep the document is.
@@ -150,14 +149,18 @@ pub fn Index.search(self, words: [Str], kinds: [Str], limit: Size? = none) -> Li
   found = @shortlist(words, kinds, Options {}, limit)
   var answers = List<Answer>()
   answers.reserve(found.best.size)
-  for entry in found.best {
+  for place, entry in found.best {
+    invariant answers.size == place
+      and every at, answer in answers { is_answer_for(search, found.best[at], as_full(answer)) }
+
     choice = found.choices[entry.at]
     branch = prune(@tree, choice.node, choice.hits, found.words)
-    proof shown_by_word(search, found.words, choice, branch)
+    proof plain_answer_is_full(search, limit, found, choice, branch)
     answers.push(Answer { branch, spread: entry.rank.spread, span: entry.rank.span })
   }
 
-  proof answers_are_right(search, limit, found.best, answers)
+  proof answers_are_right(search, limit, found, answers.map(as_full))
+  proof plain_ranks_suffice(search, answers)
   answers
 }
 
@@ -184,11 +187,8 @@ pub fn Index.search_with(
     search.has_every_word(answer) and search.stays_in_scope(answer)
   }
 
-  // Only the nodes that qualify are returned, and one is only left out if the limit is reached.
+  // Only the nodes that qualify are returned.
   claim every answer in result { search.qualifies(answer.branch.id) }
-  claim every id in 0..@tree.nodes.size {
-    if search.qualifies(id) and not has_full_answer_at(result, id) { limit == result.size }
-  }
 
   // Each shows just the matches that are left to it, even if the limit drops its descendants.
   claim if options.matches_shown is none {
@@ -217,11 +217,11 @@ pub fn Index.search_with(
     }
   }
 
-  // A limit keeps the best.
+  // A node that qualifies is only left out if the limit is taken up by better ones.
   claim if limit is some(most) { result.size <= most }
   claim every id in 0..@tree.nodes.size {
-    if search.qualifies(id) and not has_full_answer_at(result, id) {
-      search.ranks_after_full(id, result)
+    if search.qualifies(id) and not result.any(answer => answer.branch.id == id) {
+      limit == result.size and search.ranks_after_full(id, result)
     }
   }
 
@@ -233,7 +233,7 @@ pub fn Index.search_with(
   answers.reserve(found.best.size)
   for place, entry in found.best {
     invariant answers.size == place
-      and every at, answer in answers { is_full_answer_for(search, found.best[at], answer) }
+      and every at, answer in answers { is_answer_for(search, found.best[at], answer) }
 
     choice = found.choices[entry.at]
     (branch, left_out) = @branch_to_show(choice, found.words, options.matches_shown)
@@ -249,7 +249,7 @@ pub fn Index.search_with(
     })
   }
 
-  proof full_answers_are_right(search, limit, found.best, answers)
+  proof answers_are_right(search, limit, found, answers)
   answers
 }
 
@@ -280,7 +280,7 @@ fn Index.shortlist(self, words: [Str], kinds: [Str], options: Options, limit: Si
   from words
   spec search = Search { index: self, words, kinds, options }
 
-  claim result.is_for(search) and are_best(search, limit, result.best)
+  claim result.is_for(search, limit)
 
   distinct = Set.of(words).keys()
   query = @query(distinct, kinds, options)
@@ -288,7 +288,6 @@ fn Index.shortlist(self, words: [Str], kinds: [Str], options: Options, limit: Si
   choices = choose(@tree, query)
   proof choices_qualify(search, distinct, query, choices)
   best = best_of(@tree, choices, distinct.size, limit)
-  proof ranks_by_word(search, distinct, query.lenders, choices, limit, best)
   Shortlist { words: distinct, lenders: query.lenders, choices, best }
 }
 

@@ -1,29 +1,21 @@
 // Why the answers that are built from a shortlist meet the claims of a search.
 part of treesearch
 
-spec fn Shortlist.is_for(self, search: Search) -> Bool {
+spec fn Shortlist.is_for(self, search: Search, limit: Size?) -> Bool {
   has_same_words(search, @words)
     and are_lenders_for(search, @words, @lenders)
     and @lenders.are_in(search.index.tree)
     and (every choice in @choices { is_ready(search, @words, @lenders, choice) })
-    and every entry in @best {
-      entry.at < @choices.size
-        and entry.rank.node == @choices[entry.at].node
-        and entry.rank.borrow_count == @choices[entry.at].borrow_count
-    }
+    and agree_from(search, @choices, 0)
+    and ranking.are_best_of(search.index.tree, @choices, limit, @best)
 }
 
-spec fn is_branch_of(search: Search, top: Int, branch: Branch) -> Bool {
-  branch.id == top and is_cut_from(search.index.tree, branch) and search.shows_own_matches(branch)
+// An Answer is a FullAnswer that borrows nothing and leaves nothing out, so one proof serves both.
+spec fn as_full(answer: Answer) -> FullAnswer {
+  FullAnswer { branch: answer.branch, spread: answer.spread, span: answer.span, borrowed: [] }
 }
 
-spec fn is_answer_for(search: Search, entry: Ranked, answer: Answer) -> Bool {
-  is_branch_of(search, entry.rank.node, answer.branch)
-    and answer.spread == entry.rank.spread
-    and answer.span == entry.rank.span
-}
-
-spec fn is_full_answer_for(search: Search, entry: Ranked, answer: FullAnswer) -> Bool {
+spec fn is_answer_for(search: Search, entry: Ranked, answer: FullAnswer) -> Bool {
   is_cut_from(search.index.tree, answer.branch)
     and shows_right_matches(search, answer.branch, answer.left_out)
     and answer.rank() == entry.rank.as_tuple()
@@ -46,14 +38,13 @@ proof fn shown_by_word(search: Search, distinct: [Str], choice: Choice, branch: 
   claim search.shows_own_matches(branch)
 }
 
-proof fn full_answers_are_right(
-  search: Search,
-  limit: Size?,
-  best: [Ranked],
-  answers: [FullAnswer],
-) {
-  require are_best(search, limit, best) and answers.size == best.size
-  require every at, answer in answers { is_full_answer_for(search, best[at], answer) }
+proof fn answers_are_right(search: Search, limit: Size?, found: Shortlist, answers: [FullAnswer]) {
+  require found.is_for(search, limit) and answers.size == found.best.size
+  require every at, answer in answers { is_answer_for(search, found.best[at], answer) }
+  claim every answer in answers {
+    search.qualifies(answer.branch.id) and search.is_full_rank(answer.rank())
+  }
+
   claim every answer in answers {
     search.has_every_word(answer) and search.stays_in_scope(answer)
   } by {
@@ -61,12 +52,24 @@ proof fn full_answers_are_right(
   }
 
   claim every id in 0..search.index.tree.nodes.size {
-    if search.qualifies(id) and not has_full_answer_at(answers, id) {
+    if search.qualifies(id) and not answers.any(answer => answer.branch.id == id) {
       limit == answers.size and search.ranks_after_full(id, answers)
     }
   }
 
-  prove every at, entry in best { answers[at].branch.id == entry.rank.node }
+  // The engine's claims are about the entries, and each of those has become an answer.
+  prove every at, entry in found.best { answers[at].branch.id == entry.rank.node }
+
+  // The engine's ranks are the true ones, even for the choices that the limit drops.
+  prove every choice in found.choices {
+    every rank: Rank {
+      if ranking.is_rank_of(search.index.tree, choice, rank) {
+        search.is_full_rank(rank.as_tuple())
+      }
+    }
+  } by {
+    same_rank(search, found.words, choice, rank)
+  }
 }
 
 proof fn answer_does_no_harm(search: Search, answer: FullAnswer) {
@@ -88,36 +91,35 @@ proof fn held_words_are_shown(search: Search, branch: Branch) {
   }
 }
 
+// With no options, a choice's whole tree is all that there is to say of it.
+proof fn plain_answer_is_full(
+  search: Search,
+  limit: Size?,
+  found: Shortlist,
+  choice: Choice,
+  branch: Branch,
+) {
+  require search.options.headings.size == 0 and search.options.matches_shown is none
+  require found.is_for(search, limit) and found.choices.has(choice)
+  require branch.id == choice.node and shows_hits(branch, found.words, choice.hits)
+  require branch.match_count() == choice.hits.size
+  claim shows_right_matches(search, branch, 0)
+  claim choice.borrow_count == 0 and search.lists_loans(choice.node, [])
+
+  nothing_is_borrowed(search, choice.node)
+  same_count(search, found.words, choice)
+  shortened_by_word(search, found.words, choice, branch, 0)
+}
+
 // With no headings nothing is borrowed, so the order is by spread and span alone.
-proof fn answers_are_right(search: Search, limit: Size?, best: [Ranked], answers: [Answer]) {
+proof fn plain_ranks_suffice(search: Search, answers: [Answer]) {
   require search.options.headings.size == 0
-  require are_best(search, limit, best) and answers.size == best.size
-  require every at, answer in answers { is_answer_for(search, best[at], answer) }
-  claim every entry in best { entry.rank.borrow_count == 0 }
-  claim every answer in answers { shows_every_word(search, answer.branch) } by {
-    held_words_are_shown(search, answer.branch)
-  }
-
-  claim every id in 0..search.index.tree.nodes.size {
-    if search.qualifies(id) and not has_answer_at(answers, id) {
-      limit == answers.size and search.ranks_after(id, answers)
-    }
-  }
-
-  prove every at, entry in best {
-    answers[at].branch.id == entry.rank.node and entry.rank.borrow_count == 0
-  } by {
-    nothing_is_borrowed(search, entry.rank.node)
-  }
-
-  prove every rank: Rank {
-    if search.qualifies(rank.node)
-        and search.is_full_rank(rank.as_tuple())
-        and ranking.all_beat(best, rank) {
-      search.ranks_after(rank.node, answers)
+  claim every id: Int {
+    if search.qualifies(id) and search.ranks_after_full(id, answers.map(as_full)) {
+      search.ranks_after(id, answers)
     }
   } by {
-    nothing_is_borrowed(search, rank.node)
+    nothing_is_borrowed(search, id)
   }
 }
 
@@ -125,10 +127,4 @@ proof fn nothing_is_borrowed(search: Search, top: Int) {
   require search.options.headings.size == 0 and search.qualifies(top)
   claim every word in search.words { search.holds(top, word) }
   claim search.lacking_count(top) == 0
-}
-
-spec fn shows_every_word(search: Search, branch: Branch) -> Bool {
-  every word in search.words {
-    any id in 0..search.index.tree.nodes.size { branch.shows(id, word) }
-  }
 }

@@ -1,55 +1,6 @@
 // The engine measures a choice by its hits. These lemmas restate that in terms of a node's matches.
 part of treesearch
 
-// Whether the entries are the nodes that a search should return, in order and with their true
-// ranks.
-spec fn are_best(search: Search, limit: Size?, best: [Ranked]) -> Bool {
-  ranking.are_sorted(best)
-    and best.size <= (limit else best.size)
-    and (every entry in best {
-      search.qualifies(entry.rank.node) and search.is_full_rank(entry.rank.as_tuple())
-    })
-    and every id in 0..search.index.tree.nodes.size {
-      if search.qualifies(id) and not ranking.has_entry_at(best, id) {
-        limit == best.size and ranks_after_best(search, id, best)
-      }
-    }
-}
-
-spec fn ranks_after_best(search: Search, top: Int, best: [Ranked]) -> Bool {
-  any rank: Rank {
-    rank.node == top and search.is_full_rank(rank.as_tuple()) and ranking.all_beat(best, rank)
-  }
-}
-
-proof fn ranks_by_word(
-  search: Search,
-  distinct: [Str],
-  lenders: Lenders,
-  choices: [Choice],
-  limit: Size?,
-  best: [Ranked],
-) {
-  tree = search.index.tree
-
-  require has_same_words(search, distinct) and agree_from(search, choices, 0)
-  require every choice in choices {
-    choice.node < tree.nodes.size and is_ready(search, distinct, lenders, choice)
-  }
-
-  require ranking.are_best_of(tree, choices, limit, best)
-
-  claim are_best(search, limit, best)
-
-  prove every choice in choices {
-    every rank: Rank {
-      if ranking.is_rank_of(tree, choice, rank) { search.is_full_rank(rank.as_tuple()) }
-    }
-  } by {
-    same_rank(search, distinct, choice, rank)
-  }
-}
-
 proof fn same_rank(search: Search, distinct: [Str], choice: Choice, rank: Rank) {
   require has_same_words(search, distinct) and has_own_matches(search, distinct, choice)
   require choice.borrow_count == lacking_count(choice.hits, distinct.size)
