@@ -5,13 +5,16 @@ pub module
 
 part terms, proofs/search, proofs/ranks, proofs/loans, proofs/shortening, proofs/answers
 
+import ./engine/answers
+import ./engine/borrowing { borrowed_by }
 import ./engine/choosing { Choice, Query, choose }
 import ./engine/closeness
 import ./engine/distance { are_close }
 import ./engine/lending { Lenders, offers_among }
+import ./engine/options
 import ./engine/postings { Hit, Postings, are_distinct, are_in_order, has_word, lacking_count }
 import ./engine/pruning { is_cut_from, prune }
-import ./engine/ranking { Rank, Ranked, best_of, borrowed_by }
+import ./engine/ranking { Rank, Ranked, best_of }
 import ./engine/scope { hits_that_count }
 import ./engine/shortening { hits_to_show }
 import ./engine/tree { Tree, flatten, most_tokens, too_many_tokens }
@@ -20,11 +23,11 @@ pub type Node = tree.Node
 pub type NodeId = tree.NodeId
 pub type Branch = pruning.Branch
 pub type Match = pruning.Match
-pub type Answer = ranking.Answer
-pub type FullAnswer = ranking.FullAnswer
-pub type Borrowed = ranking.Borrowed
-pub type Options = scope.Options
-pub type Confinement = scope.Confinement
+pub type Answer = answers.Answer
+pub type FullAnswer = answers.FullAnswer
+pub type Borrowed = answers.Borrowed
+pub type Options = options.Options
+pub type Confinement = options.Confinement
 
 // A document that's ready to be searched. It keeps its own copy of what it needs.
 pub type Index { tree: Tree, postings: Postings }

@@ -1,26 +1,10 @@
 // Decides which occurrences of a query's words count.
 part proofs/scope
 
+import ./options { Confinement, Options }
 import ./paths { Stop, are_stops_of, leads_to_hit, walk_back }
 import ./postings { Hit, are_distinct, are_in_order }
 import ./tree { FlatNode, NodeId, Tree }
-
-// Where a search's words count, which nodes lend them, and how many matches an answer shows.
-pub data Options {
-  // No word counts in a node of one of these kinds, or anywhere below one.
-  skipped: List<Text> = [],
-  // Skipping wins over these. A word that's confined twice has both lists of kinds.
-  confined: List<Confinement> = [],
-  // A node of one of these kinds lends the words that count among its own tokens to every node
-  // below it.
-  headings: List<Text> = [],
-  // How many matches each answer shows, or none for all of them. It keeps the first match of each
-  // word, even if that's more than this, and then the earliest of the others.
-  matches_shown: Size? = none,
-}
-
-// The word only counts in a node of one of the kinds, or anywhere below one.
-pub data Confinement { word: Text, kinds: List<Text> }
 
 // Whether a node is of one of the kinds, or is anywhere below one that is.
 pub spec fn is_inside(tree: Tree, node: Int, kinds: [Text]) -> Bool {

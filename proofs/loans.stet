@@ -86,13 +86,13 @@ proof fn borrowed_by_word(
 ) {
   require has_same_words(search, distinct) and has_own_matches(search, distinct, choice)
   require are_lenders_for(search, distinct, lenders)
-  require ranking.lists_loans(search.index.tree, lenders, distinct, choice, borrowed)
+  require borrowing.lists_loans(search.index.tree, lenders, distinct, choice, borrowed)
   claim search.lists_loans(choice.node, borrowed)
 
   same_words_held(search, distinct, choice)
   prove every loans: List<Hit> {
     if lenders.are_loans(choice.node, choice.hits, distinct.size, loans)
-        and ranking.describe(search.index.tree, distinct, borrowed, loans) {
+        and borrowing.describe(search.index.tree, distinct, borrowed, loans) {
       search.lists_loans(choice.node, borrowed)
     }
   } by {
@@ -102,7 +102,7 @@ proof fn borrowed_by_word(
 
 proof fn same_loans(search: Search, distinct: [Str], top: Int, loans: [Hit], borrowed: [Borrowed]) {
   require has_same_words(search, distinct)
-    and ranking.describe(search.index.tree, distinct, borrowed, loans)
+    and borrowing.describe(search.index.tree, distinct, borrowed, loans)
   require every loan in loans {
     is_lent_first(search, distinct, top, loan) and not search.holds(top, distinct[loan.word])
   }

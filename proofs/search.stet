@@ -77,7 +77,7 @@ spec fn has_own_matches(search: Search, distinct: [Str], choice: Choice) -> Bool
 spec fn is_ready(search: Search, distinct: [Str], lenders: Lenders, choice: Choice) -> Bool {
   has_own_matches(search, distinct, choice)
     and ranking.is_complete(search.index.tree, choice, distinct.size)
-    and ranking.can_borrow(lenders, choice, distinct.size)
+    and borrowing.can_borrow(lenders, choice, distinct.size)
 }
 
 proof fn choices_qualify(search: Search, distinct: [Str], query: Query, choices: [Choice]) {
@@ -124,7 +124,7 @@ proof fn choice_is_complete(search: Search, distinct: [Str], choice: Choice) {
 
 proof fn choice_can_borrow(tree: Tree, query: Query, choices: [Choice], choice: Choice) {
   require choosing.is_sound(tree, query, choices, choice)
-  claim ranking.can_borrow(query.lenders, choice, query.word_count)
+  claim borrowing.can_borrow(query.lenders, choice, query.word_count)
 }
 
 // A node's verdict only depends on those of the nodes after it.
