@@ -3,7 +3,7 @@
 
 pub module
 
-part terms, proofs/search, proofs/ranks, proofs/loans, proofs/shortening, proofs/answers
+part terms, proofs/choices, proofs/ranks, proofs/loans, proofs/shortening, proofs/answers
 
 import ./engine/answers
 import ./engine/borrowing { borrowed_by }
@@ -13,10 +13,10 @@ import ./engine/distance { are_close }
 import ./engine/lending { Lenders, offers_among }
 import ./engine/options
 import ./engine/postings { Hit, Postings, are_distinct, are_in_order, has_word, lacking_count }
-import ./engine/pruning { is_cut_from, prune }
+import ./engine/pruning { is_cut_from, prune, shows_hits }
 import ./engine/ranking { Rank, Ranked, best_of }
 import ./engine/scope { hits_that_count }
-import ./engine/shortening { hits_to_show }
+import ./engine/shortening { branch_to_show, is_shortened }
 import ./engine/tree { Tree, flatten, most_tokens, too_many_tokens }
 
 pub type Node = tree.Node
@@ -239,7 +239,7 @@ pub fn Index.search_with(
       and every at, answer in answers { is_answer_for(search, found.best[at], answer) }
 
     choice = found.choices[entry.at]
-    (branch, left_out) = @branch_to_show(choice, found.words, options.matches_shown)
+    (branch, left_out) = branch_to_show(@tree, choice, found.words, options.matches_shown)
     borrowed = borrowed_by(@tree, found.lenders, choice, found.words)
     proof shortened_by_word(search, found.words, choice, branch, left_out)
     proof borrowed_by_word(search, found.words, found.lenders, choice, borrowed)
@@ -254,26 +254,6 @@ pub fn Index.search_with(
 
   proof answers_are_right(search, limit, found, answers)
   answers
-}
-
-// Also returns how many of the choice's hits the tree leaves out.
-fn Index.branch_to_show(
-  self,
-  choice: Choice,
-  words: [Str],
-  matches_shown: Size?,
-) -> (Branch, Size) {
-  proved require ranking.is_complete(@tree, choice, words.size)
-  proved require choice.borrow_count == lacking_count(choice.hits, words.size)
-  claim is_cut_from(@tree, result.0)
-    and is_shortened(choice, words, matches_shown, result.0, result.1)
-
-  if matches_shown is some(wanted) and wanted < choice.hits.size {
-    shown = hits_to_show(choice, words.size, wanted)
-    return (prune(@tree, choice.node, shown, words), choice.hits.size - shown.size)
-  }
-
-  (prune(@tree, choice.node, choice.hits, words), 0)
 }
 
 // The nodes that answer, and the best of them in order. `words` has each query word once.

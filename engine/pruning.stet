@@ -63,13 +63,7 @@ pub fn prune(tree: Tree, top: NodeId, hits: [Hit], words: [Str]) -> Branch {
   proved require every hit in hits { hit.word < words.size }
   claim result.id == top and is_cut_from(tree, result)
   claim result.match_count() == hits.size
-  claim every id: NodeId {
-    every position: Size {
-      every word: Text {
-        result.shows_at(id, position, word) == has_hit(hits, words, id, position, word)
-      }
-    }
-  }
+  claim shows_hits(result, words, hits)
 
   // These are finished, and are waiting for their parents. The first in the document is on top.
   var waiting = List<Branch>()
@@ -166,6 +160,17 @@ fn add_parent(edit waiting: List<Branch>, tree: Tree, stop: Stop, words: [Str]) 
     matches: stop.hits.map(hit => Match { word: words[hit.word], position: hit.position }),
     children,
   })
+}
+
+// Whether a tree shows these hits, and nothing else.
+pub spec fn shows_hits(branch: Branch, words: [Str], hits: [Hit]) -> Bool {
+  every id: NodeId {
+    every position: Size {
+      every word: Text {
+        branch.shows_at(id, position, word) == has_hit(hits, words, id, position, word)
+      }
+    }
+  }
 }
 
 pub spec fn has_hit(hits: [Hit], words: [Str], id: Int, position: Int, word: Str) -> Bool {

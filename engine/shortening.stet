@@ -1,10 +1,35 @@
-// Picks the hits that an answer shows when there isn't room for them all.
+// Decides how many of its hits an answer shows, and which.
 import ./choosing { Choice }
+import ./paths { are_under }
 import ./postings { Hit, are_in_order, has_word, lacking_count }
+import ./pruning { Branch, is_cut_from, prune, shows_hits }
+import ./tree { Tree }
+
+// Returns a choice's pruned tree, which is whole if `matches_shown` has room for all its hits. Also
+// returns how many of them it leaves out.
+pub fn branch_to_show(
+  tree: Tree,
+  choice: Choice,
+  words: [Str],
+  matches_shown: Size?,
+) -> (Branch, Size) {
+  proved require choice.hits.size > 0 and are_under(tree, choice.node, choice.hits)
+  proved require every hit in choice.hits { hit.word < words.size }
+  proved require choice.borrow_count == lacking_count(choice.hits, words.size)
+  claim is_cut_from(tree, result.0)
+    and is_shortened(choice, words, matches_shown, result.0, result.1)
+
+  if matches_shown is some(wanted) and wanted < choice.hits.size {
+    shown = hits_to_show(choice, words.size, wanted)
+    return (prune(tree, choice.node, shown, words), choice.hits.size - shown.size)
+  }
+
+  (prune(tree, choice.node, choice.hits, words), 0)
+}
 
 // Each word's first hit is kept even if that's more than `wanted`, since an answer has to show
 // every word that it doesn't borrow. Any room that's left goes to the earliest of the others.
-pub fn hits_to_show(choice: Choice, word_count: Size, wanted: Size) -> List<Hit> {
+fn hits_to_show(choice: Choice, word_count: Size, wanted: Size) -> List<Hit> {
   proved require are_in_order(choice.hits) and every hit in choice.hits { hit.word < word_count }
   proved require choice.borrow_count == lacking_count(choice.hits, word_count)
   claim result.size == min(choice.hits.size, max(wanted, word_count - choice.borrow_count))
@@ -35,6 +60,26 @@ pub fn hits_to_show(choice: Choice, word_count: Size, wanted: Size) -> List<Hit>
   }
 
   shown
+}
+
+// Whether a tree shows as near to `matches_shown` of a choice's hits as it can, and the earliest,
+// and `left_out` counts the rest.
+pub spec fn is_shortened(
+  choice: Choice,
+  words: [Str],
+  matches_shown: Size?,
+  branch: Branch,
+  left_out: Int,
+) -> Bool {
+  held_count = words.size - choice.borrow_count
+  branch.id == choice.node
+    and branch.match_count() + left_out == choice.hits.size
+    and branch.match_count()
+      == min(choice.hits.size, max(matches_shown else choice.hits.size, held_count))
+    and (shows_hits(branch, words, choice.hits)
+      or (matches_shown is not none and any shown: List<Hit> {
+        are_earliest(shown, choice.hits) and shows_hits(branch, words, shown)
+      }))
 }
 
 // Whether `shown` has the first of each word's hits, and only has another if it has all the earlier

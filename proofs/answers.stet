@@ -22,22 +22,6 @@ spec fn is_answer_for(search: Search, entry: Ranked, answer: FullAnswer) -> Bool
     and search.lists_loans(entry.rank.node, answer.borrowed)
 }
 
-spec fn shows_hits(branch: Branch, distinct: [Str], hits: [Hit]) -> Bool {
-  every id: NodeId {
-    every position: Size {
-      every word: Text {
-        branch.shows_at(id, position, word) == pruning.has_hit(hits, distinct, id, position, word)
-      }
-    }
-  }
-}
-
-proof fn shown_by_word(search: Search, distinct: [Str], choice: Choice, branch: Branch) {
-  require has_same_words(search, distinct) and has_own_matches(search, distinct, choice)
-  require branch.id == choice.node and shows_hits(branch, distinct, choice.hits)
-  claim search.shows_own_matches(branch)
-}
-
 proof fn answers_are_right(search: Search, limit: Size?, found: Shortlist, answers: [FullAnswer]) {
   require found.is_for(search, limit) and answers.size == found.best.size
   require every at, answer in answers { is_answer_for(search, found.best[at], answer) }

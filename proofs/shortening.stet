@@ -1,24 +1,6 @@
 // The engine picks which hits to show. These lemmas restate that in terms of an answer's matches.
 part of treesearch
 
-spec fn is_shortened(
-  choice: Choice,
-  distinct: [Str],
-  matches_shown: Size?,
-  branch: Branch,
-  left_out: Int,
-) -> Bool {
-  held_count = distinct.size - choice.borrow_count
-  branch.id == choice.node
-    and branch.match_count() + left_out == choice.hits.size
-    and branch.match_count()
-      == min(choice.hits.size, max(matches_shown else choice.hits.size, held_count))
-    and (shows_hits(branch, distinct, choice.hits)
-      or (matches_shown is not none and any shown: List<Hit> {
-        shortening.are_earliest(shown, choice.hits) and shows_hits(branch, distinct, shown)
-      }))
-}
-
 spec fn shows_right_matches(search: Search, branch: Branch, left_out: Int) -> Bool {
   search.shows_earliest_matches(branch)
     and search.shows_right_number(branch, left_out)
@@ -49,6 +31,12 @@ proof fn shortened_by_word(
   } by {
     earliest_by_word(search, distinct, choice, shown, branch)
   }
+}
+
+proof fn shown_by_word(search: Search, distinct: [Str], choice: Choice, branch: Branch) {
+  require has_same_words(search, distinct) and has_own_matches(search, distinct, choice)
+  require branch.id == choice.node and shows_hits(branch, distinct, choice.hits)
+  claim search.shows_own_matches(branch)
 }
 
 proof fn earliest_by_word(

@@ -1,5 +1,4 @@
-// `flatten` ties each node to its original by way of its parent. These lemmas restate that in terms
-// of whole paths.
+// Why `flatten` ends and copies the caller's tree, and why ids can stand in for paths.
 part of tree
 
 // Whether each node has the kind and label of its original, which is the child that it says it is.
@@ -46,6 +45,8 @@ spec fn are_originals(tree: Tree, originals: [Node]) -> Bool {
     and every id, original in originals { has_children(tree.nodes, id, original.children.size) }
 }
 
+// `flatten` ties each node to its original by way of its parent. This restates that in terms of
+// whole paths.
 proof fn paths_lead_to_originals(tree: Tree, originals: [Node]) {
   require are_originals(tree, originals)
   claim every id, original in originals {

@@ -1,5 +1,5 @@
-// The engine's claims are about hits, whose words are numbers, and about choices. These lemmas
-// restate them for `search`, in terms of the caller's words.
+// The engine chooses nodes by their hits, whose words are numbers. These lemmas restate that in
+// terms of the nodes that qualify and the caller's words.
 part of treesearch
 
 // Whether the query has the hits of the words, which it numbers by their place in `distinct`.
