@@ -118,6 +118,9 @@ pub spec fn Search.is_spread(self, top: Int, least: Int) -> Bool {
     }
 }
 
+// Whether the nodes, between them, have a match of every word that `top` holds. It's only for
+// measuring spread, and is unrelated to `has_every_word`. Importers can use both names, so neither
+// can change.
 pub spec fn Search.have_every_word(self, top: Int, nodes: [NodeId]) -> Bool {
   every word in @words {
     if @holds(top, word) { @have_word(top, word, nodes) }
@@ -276,6 +279,8 @@ pub spec fn Search.lends_first(self, top: Int, id: Int, position: Int, word: Str
   }
 }
 
+// Whether an answer shows each query word in its tree, or borrows it from a node above it. It's
+// unrelated to `have_every_word`.
 pub spec fn Search.has_every_word(self, answer: FullAnswer) -> Bool {
   every word in @words {
     (any id in 0..@index.tree.nodes.size { answer.branch.shows(id, word) })

@@ -241,8 +241,8 @@ pub fn Index.search_with(
     choice = found.choices[entry.at]
     (branch, left_out) = branch_to_show(@tree, choice, found.words, options.matches_shown)
     borrowed = borrowed_by(@tree, found.lenders, choice, found.words)
-    proof shortened_by_word(search, found.words, choice, branch, left_out)
-    proof borrowed_by_word(search, found.words, found.lenders, choice, borrowed)
+    proof shown_matches_are_right(search, found.words, choice, branch, left_out)
+    proof borrowed_words_are_right(search, found.words, found.lenders, choice, borrowed)
     answers.push(FullAnswer {
       branch,
       spread: entry.rank.spread,
@@ -267,7 +267,7 @@ fn Index.shortlist(self, words: [Str], kinds: [Str], options: Options, limit: Si
 
   distinct = Set.of(words).keys()
   query = @query(distinct, kinds, options)
-  proof lent_by_word(search, distinct, query.hits, query.lenders)
+  proof lenders_are_right(search, distinct, query.hits, query.lenders)
   choices = choose(@tree, query)
   proof choices_qualify(search, distinct, query, choices)
   best = best_of(@tree, choices, distinct.size, limit)

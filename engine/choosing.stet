@@ -104,7 +104,7 @@ fn count_loans(query: Query, unclaimed: Unclaimed, id: NodeId, end: NodeId) -> S
   var count = 0
   for word in 0..query.word_count {
     if unclaimed.has_word_before(word, end) { continue }
-    if query.lenders.loan_to(id, word) is none { return none }
+    if query.lenders.best_offer(id, word) is none { return none }
     count += 1
   }
 

@@ -1,16 +1,21 @@
 // Finds which heading lends a word to a node, without climbing from that node.
+//
+// An offer is a hit among a heading's own tokens, and it's open to every node below that heading.
+// Of a word's offers, a node's best is the first in the nearest heading above it. That offer is a
+// loan if the node lacks the word, and so borrows it. A stretch is a range of nodes that have the
+// same best offer of a word. Lenders keeps each word's stretches in order, for a binary search.
 part proofs/lending
 
 import ./postings { Hit, are_in_order, has_word, lacking_count }
 import ./tree { NodeId, Tree }
 
-// The nodes start..end would all borrow a word from this hit.
-type Stretch { start: NodeId, end: NodeId, loan: Hit }
+// This is the best offer of its word to each of the nodes start..end.
+type Stretch { start: NodeId, end: NodeId, offer: Hit }
 
 pub type Lenders { by_word: List<List<Stretch>> }
   claim every stretches in @by_word { follow_each_other(stretches) }
   claim every word, stretches in @by_word {
-    every stretch in stretches { stretch.loan.word == word }
+    every stretch in stretches { stretch.offer.word == word }
   }
 
 spec fn follow_each_other(stretches: [Stretch]) -> Bool {
@@ -22,7 +27,7 @@ spec fn follow_each_other(stretches: [Stretch]) -> Bool {
 // Whether the node would borrow this hit, if it lacked the word.
 pub spec fn Lenders.lend(self, node: Int, hit: Hit) -> Bool {
   @by_word.get(hit.word) is some(stretches)
-    and any stretch in stretches { stretch.start <= node < stretch.end and stretch.loan == hit }
+    and any stretch in stretches { stretch.start <= node < stretch.end and stretch.offer == hit }
 }
 
 pub spec fn Lenders.lend_word(self, node: Int, word: Int) -> Bool {
@@ -149,9 +154,9 @@ fn stretches_of(tree: Tree, offers: [Hit]) -> List<Stretch> {
     }
 
     var end = if offers.get(unread) is some(next) { next.node + 1 } else { tree.nodes.size }
-    if open.last() is some(loan) {
-      end = min(end, tree.nodes[loan.node].end)
-      stretch = Stretch { start: at, end, loan }
+    if open.last() is some(best) {
+      end = min(end, tree.nodes[best.node].end)
+      stretch = Stretch { start: at, end, offer: best }
       proof top_is_best(tree, offers, unread, open, stretch)
       proof stretch_serves(tree, offers, stretches, stretch)
       stretches.push(stretch)
@@ -166,16 +171,16 @@ fn stretches_of(tree: Tree, offers: [Hit]) -> List<Stretch> {
 }
 
 // Returns the hit that a node would borrow, if it lacked the word.
-pub fn Lenders.loan_to(self, node: NodeId, word: Size) -> Hit? {
+pub fn Lenders.best_offer(self, node: NodeId, word: Size) -> Hit? {
   claim (result is not none) == @lend_word(node, word)
-  claim if result is some(loan) { loan.word == word and @lend(node, loan) }
+  claim if result is some(offer) { offer.word == word and @lend(node, offer) }
 
   stretches = try @by_word.get(word)
   stretch = try stretches.get(stretches.partition_point(earlier => earlier.end <= node))
-  if stretch.start <= node { stretch.loan } else { none }
+  if stretch.start <= node { stretch.offer } else { none }
 }
 
-// Returns what a node borrows, given its own hits.
+// Returns the best offer of each word that a node's own hits lack, in document order.
 pub fn Lenders.loans_to(self, node: NodeId, hits: [Hit], word_count: Size) -> List<Hit> {
   proved require every hit in hits { hit.word < word_count }
   proved require every word in 0..word_count { has_word(hits, word) or @lend_word(node, word) }
@@ -202,7 +207,7 @@ pub fn Lenders.loans_to(self, node: NodeId, hits: [Hit], word_count: Size) -> Li
     }
 
     if is_held[word] { continue }
-    loans.push(@loan_to(node, word) else panic("an answer is lent each word that it lacks"))
+    loans.push(@best_offer(node, word) else panic("an answer is lent each word that it lacks"))
   }
 
   loans.sort_by(loan => (loan.node, loan.position))

@@ -16,8 +16,8 @@ test "a word comes from its first place in the nearest heading above" {
 
   // Each node has the position that it's lent, or a dash.
   for word, expected in ["--353-", "--444-", "------"] {
-    lent: List<Text> = List.filled_by(6, node => if lenders.loan_to(node, word) is some(loan) {
-      "{loan.position}"
+    lent: List<Text> = List.filled_by(6, node => if lenders.best_offer(node, word) is some(best) {
+      "{best.position}"
     } else {
       "-"
     })

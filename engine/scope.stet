@@ -20,21 +20,23 @@ pub spec fn counts(tree: Tree, options: Options, node: Int, word: Str) -> Bool {
       or is_inside(tree, node, kinds_for(options.confined, word)))
 }
 
-pub spec fn is_confined(rules: [Confinement], word: Str) -> Bool {
-  any rule in rules { rule.word == word }
+pub spec fn is_confined(confined: [Confinement], word: Str) -> Bool {
+  any confinement in confined { confinement.word == word }
 }
 
 // All the kinds that a word is confined to.
-pub spec fn kinds_for(rules: [Confinement], word: Str) -> [Text] {
+pub spec fn kinds_for(confined: [Confinement], word: Str) -> [Text] {
   opaque
 
-  claim every kind: Text { result.has(kind) == confine_to(rules, word, kind) }
+  claim every kind: Text { result.has(kind) == confine_to(confined, word, kind) }
 
-  rules.filter(rule => rule.word == word).flat_map(rule => rule.kinds)
+  confined
+    .filter(confinement => confinement.word == word)
+    .flat_map(confinement => confinement.kinds)
 }
 
-pub spec fn confine_to(rules: [Confinement], word: Str, kind: Str) -> Bool {
-  any rule in rules { rule.word == word and rule.kinds.has(kind) }
+pub spec fn confine_to(confined: [Confinement], word: Str, kind: Str) -> Bool {
+  any confinement in confined { confinement.word == word and confinement.kinds.has(kind) }
 }
 
 // Returns the hits that count. It only visits the paths that lead to the hits.
@@ -57,7 +59,7 @@ pub fn hits_that_count(
   stops = walk_back(tree, 0, hits)
   for at, stop in reverse stops {
     // Each of the scope's ends is the farthest of any branch of its kinds that has been entered.
-    invariant scope.rules.are_for(words, options)
+    invariant scope.tables.are_for(words, options)
       and scope.has_entered(tree, words, options, stops, at)
     invariant are_in_order(kept) and every hit: Hit {
       kept.has(hit)
@@ -79,7 +81,7 @@ pub fn hits_that_count(
 }
 
 // The options, as tables that judge a node by two lookups, however long their lists are.
-type Rules {
+type Tables {
   skipped: Set<Text>,
   // Whether each word isn't confined.
   is_free: List<Bool>,
@@ -87,21 +89,21 @@ type Rules {
   admitted: Map<Text, Set<Size>>,
 }
 
-fn Rules.new(words: [Str], options: Options) -> Rules {
+fn Tables.new(words: [Str], options: Options) -> Tables {
   proved require are_distinct(words)
   claim result.are_for(words, options)
 
   numbers = numbers_of(words)
   var is_free = List.filled(words.size, true), admitted = Map<Text, Set<Size>>()
-  for done, rule in options.confined {
+  for done, confinement in options.confined {
     invariant are_tables_of(options.confined[..done], words, is_free, admitted)
 
-    word = numbers.get(rule.word) else continue
+    word = numbers.get(confinement.word) else continue
     is_free[word] = false
-    admit(edit admitted, word, rule.kinds)
+    admit(edit admitted, word, confinement.kinds)
   }
 
-  Rules { skipped: Set.of(options.skipped), is_free, admitted }
+  Tables { skipped: Set.of(options.skipped), is_free, admitted }
 }
 
 fn numbers_of(words: [Str]) -> Map<Text, Size> {
@@ -126,13 +128,13 @@ fn admit(edit admitted: Map<Text, Set<Size>>, word: Size, kinds: [Text]) {
 }
 
 // What counts during a walk in document order, which is in a branch until it reaches its end.
-type Scope { rules: Rules, skipped_until: NodeId, admitted_until: List<NodeId> }
+type Scope { tables: Tables, skipped_until: NodeId, admitted_until: List<NodeId> }
 
 fn Scope.new(words: [Str], options: Options) -> Scope {
   proved require are_distinct(words)
 
   Scope {
-    rules: Rules(words, options),
+    tables: Tables(words, options),
     skipped_until: 0,
     admitted_until: List.filled(words.size, 0),
   }
@@ -140,14 +142,14 @@ fn Scope.new(words: [Str], options: Options) -> Scope {
 
 fn Scope.enter(edit self, node: FlatNode) {
   proved require every word: Size {
-    if admits(@rules.admitted, node.kind, word) { word < @admitted_until.size }
+    if admits(@tables.admitted, node.kind, word) { word < @admitted_until.size }
   }
 
   claim is_after_entering(old self, node, self)
 
-  if @rules.skipped.has(node.kind) { @skipped_until = max(@skipped_until, node.end) }
+  if @tables.skipped.has(node.kind) { @skipped_until = max(@skipped_until, node.end) }
 
-  words = @rules.admitted.get(node.kind) else return
+  words = @tables.admitted.get(node.kind) else return
   for word in words {
     invariant @admitted_until.size == (old @admitted_until).size
       and every other, until in old @admitted_until {
@@ -163,7 +165,7 @@ fn Scope.enter(edit self, node: FlatNode) {
 fn Scope.keep(self, hits: [Hit], edit kept: List<Hit>) {
   proved require are_in_order(hits)
     and are_in_order(kept)
-    and @rules.is_free.size == @admitted_until.size
+    and @tables.is_free.size == @admitted_until.size
   proved require every hit in hits {
     hit.word < @admitted_until.size and every earlier in kept { earlier.node < hit.node }
   }
@@ -179,5 +181,5 @@ fn Scope.keep(self, hits: [Hit], edit kept: List<Hit>) {
 }
 
 fn Scope.allows(self, hit: Hit) -> Bool {
-  hit.node >= @skipped_until and (@rules.is_free[hit.word] or hit.node < @admitted_until[hit.word])
+  hit.node >= @skipped_until and (@tables.is_free[hit.word] or hit.node < @admitted_until[hit.word])
 }

@@ -92,7 +92,7 @@ proof fn plain_answer_is_full(
 
   nothing_is_borrowed(search, choice.node)
   same_count(search, found.words, choice)
-  shortened_by_word(search, found.words, choice, branch, 0)
+  shown_matches_are_right(search, found.words, choice, branch, 0)
 }
 
 // With no headings nothing is borrowed, so the order is by spread and span alone.

@@ -33,7 +33,7 @@ spec fn are_offers_to(search: Search, distinct: [Str], top: Int, offers: [Hit]) 
     }
 }
 
-proof fn lent_by_word(search: Search, distinct: [Str], hits: [Hit], lenders: Lenders) {
+proof fn lenders_are_right(search: Search, distinct: [Str], hits: [Hit], lenders: Lenders) {
   (tree, headings) = (search.index.tree, search.options.headings)
 
   require has_same_words(search, distinct) and lenders.are_from(tree, hits, headings)
@@ -77,7 +77,7 @@ proof fn same_lenders(search: Search, distinct: [Str], offers: [Hit], lenders: L
   }
 }
 
-proof fn borrowed_by_word(
+proof fn borrowed_words_are_right(
   search: Search,
   distinct: [Str],
   lenders: Lenders,

@@ -7,7 +7,7 @@ spec fn shows_right_matches(search: Search, branch: Branch, left_out: Int) -> Bo
     and (search.options.matches_shown is not none or search.shows_own_matches(branch))
 }
 
-proof fn shortened_by_word(
+proof fn shown_matches_are_right(
   search: Search,
   distinct: [Str],
   choice: Choice,
@@ -22,24 +22,26 @@ proof fn shortened_by_word(
 
   same_held_count(search, distinct, choice)
   same_match_count(search, distinct, choice)
-  if shows_hits(branch, distinct, choice.hits) { shown_by_word(search, distinct, choice, branch) }
+  if shows_hits(branch, distinct, choice.hits) {
+    whole_tree_is_right(search, distinct, choice, branch)
+  }
 
   prove every shown: List<Hit> {
     if shortening.are_earliest(shown, choice.hits) and shows_hits(branch, distinct, shown) {
       search.shows_earliest_matches(branch)
     }
   } by {
-    earliest_by_word(search, distinct, choice, shown, branch)
+    shortened_tree_is_right(search, distinct, choice, shown, branch)
   }
 }
 
-proof fn shown_by_word(search: Search, distinct: [Str], choice: Choice, branch: Branch) {
+proof fn whole_tree_is_right(search: Search, distinct: [Str], choice: Choice, branch: Branch) {
   require has_same_words(search, distinct) and has_own_matches(search, distinct, choice)
   require branch.id == choice.node and shows_hits(branch, distinct, choice.hits)
   claim search.shows_own_matches(branch)
 }
 
-proof fn earliest_by_word(
+proof fn shortened_tree_is_right(
   search: Search,
   distinct: [Str],
   choice: Choice,

@@ -6,14 +6,14 @@ spec fn are_those_of(hits: [Hit], word: Int, own: [Hit]) -> Bool {
 }
 
 spec fn is_right(tree: Tree, offers: [Hit], stretch: Stretch) -> Bool {
-  every node in stretch.start..stretch.end { is_best_offer(tree, offers, node, stretch.loan) }
+  every node in stretch.start..stretch.end { is_best_offer(tree, offers, node, stretch.offer) }
 }
 
 // Whether the stretches give the best offer to each node before `end` that has any.
 spec fn serve_until(tree: Tree, offers: [Hit], stretches: [Stretch], end: Int) -> Bool {
   follow_each_other(stretches)
     and (every stretch in stretches {
-      stretch.end <= end and offers.has(stretch.loan) and is_right(tree, offers, stretch)
+      stretch.end <= end and offers.has(stretch.offer) and is_right(tree, offers, stretch)
     })
     and every node in 0..end {
       every offer in offers {
@@ -26,7 +26,7 @@ spec fn serve_until(tree: Tree, offers: [Hit], stretches: [Stretch], end: Int) -
 spec fn serve_word(tree: Tree, offers: [Hit], word: Int, stretches: [Stretch]) -> Bool {
   follow_each_other(stretches)
     and (every stretch in stretches {
-      stretch.loan.word == word and is_right(tree, offers, stretch)
+      stretch.offer.word == word and is_right(tree, offers, stretch)
     })
     and every node: NodeId {
       every offer in offers {
@@ -56,14 +56,14 @@ spec fn are_open(tree: Tree, offers: [Hit], unread: Int, open: [Hit], at: Int) -
 
 proof fn top_is_best(tree: Tree, offers: [Hit], unread: Int, open: [Hit], stretch: Stretch) {
   require are_in_order(offers) and are_open(tree, offers, unread, open, stretch.start)
-  require open.last() == stretch.loan and tree.is_within(stretch.end - 1, stretch.loan.node)
+  require open.last() == stretch.offer and tree.is_within(stretch.end - 1, stretch.offer.node)
   require unread == offers.size or stretch.end <= offers[unread].node + 1
-  claim offers.has(stretch.loan) and is_right(tree, offers, stretch)
+  claim offers.has(stretch.offer) and is_right(tree, offers, stretch)
 }
 
 proof fn stretch_serves(tree: Tree, offers: [Hit], stretches: [Stretch], next: Stretch) {
   require serve_until(tree, offers, stretches, next.start) and next.start < next.end
-  require offers.has(next.loan) and is_right(tree, offers, next)
+  require offers.has(next.offer) and is_right(tree, offers, next)
   claim serve_until(tree, offers, stretches + [next], next.end)
 }
 

@@ -19,35 +19,36 @@ spec fn adds(
 }
 
 spec fn are_tables_of(
-  rules: [Confinement],
+  confined: [Confinement],
   words: [Str],
   is_free: [Bool],
   admitted: Map<Text, Set<Size>>,
 ) -> Bool {
   is_free.size == words.size
-    and (every number, word in words { is_free[number] == not is_confined(rules, word) })
+    and (every number, word in words { is_free[number] == not is_confined(confined, word) })
     and every kind: Text {
       every word: Size {
-        admits(admitted, kind, word) == (word < words.size and confine_to(rules, words[word], kind))
+        admits(admitted, kind, word)
+          == (word < words.size and confine_to(confined, words[word], kind))
       }
     }
 }
 
-spec fn Rules.are_for(self, words: [Str], options: Options) -> Bool {
+spec fn Tables.are_for(self, words: [Str], options: Options) -> Bool {
   are_tables_of(options.confined, words, @is_free, @admitted)
     and every kind: Text { @skipped.has(kind) == options.skipped.has(kind) }
 }
 
 spec fn is_after_entering(before: Scope, node: FlatNode, after: Scope) -> Bool {
-  identical(after.rules, before.rules)
+  identical(after.tables, before.tables)
     and after.skipped_until
-      == max(before.skipped_until, if before.rules.skipped.has(node.kind) { node.end } else { 0 })
+      == max(before.skipped_until, if before.tables.skipped.has(node.kind) { node.end } else { 0 })
     and after.admitted_until.size == before.admitted_until.size
     and every word: Size {
       if word < before.admitted_until.size {
         after.admitted_until[word] == max(
           before.admitted_until[word],
-          if admits(before.rules.admitted, node.kind, word) { node.end } else { 0 },
+          if admits(before.tables.admitted, node.kind, word) { node.end } else { 0 },
         )
       }
     }
@@ -106,7 +107,7 @@ proof fn entering_keeps_track(
   after: Scope,
 ) {
   require 0 <= at < stops.size and stops[at].node < tree.nodes.size
-  require before.rules.are_for(words, options)
+  require before.tables.are_for(words, options)
     and before.has_entered(tree, words, options, stops, at + 1)
   require is_after_entering(before, tree.nodes[stops[at].node], after)
   claim after.has_entered(tree, words, options, stops, at)
@@ -122,7 +123,8 @@ proof fn scope_says_what_counts(
   scope: Scope,
 ) {
   require are_stops_of(tree, 0, hits, stops) and 0 <= at < stops.size
-  require scope.rules.are_for(words, options) and scope.has_entered(tree, words, options, stops, at)
+  require scope.tables.are_for(words, options)
+    and scope.has_entered(tree, words, options, stops, at)
   claim every hit: Hit {
     if hit.node == stops[at].node and hit.word < words.size {
       scope.allows(hit) == counts(tree, options, hit.node, words[hit.word])
