@@ -1,6 +1,6 @@
 // Decides which nodes answer a query.
 import ./lending { Lenders }
-import ./paths { Stop, leads_to_hit, walk_back }
+import ./paths { Stop, each_hit_has_a_stop, leads_to_hit, walk_back }
 import ./postings { Hit, are_in_order, has_word, lacking_count }
 import ./tree { NodeId, Tree }
 import ./unclaimed { Unclaimed }
@@ -43,12 +43,10 @@ pub fn choose(tree: Tree, query: Query) -> List<Choice> {
       not leads_to_hit(tree, skipped, query.hits)
     }
 
-    prove every hit in query.hits {
-      tree.is_within(hit.node, hit.node) and leads_to_hit(tree, hit.node, query.hits)
-    }
-
+    // So none of them qualifies.
     prove misses_none_from(tree, query, choices, stop.node + 1)
 
+    proof each_hit_has_a_stop(tree, 0, query.hits, stops)
     unclaimed.push_all(stop.hits)
     judge(tree, query, stop.node, edit unclaimed, edit choices)
   }

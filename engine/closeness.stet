@@ -6,7 +6,7 @@ import ./distance {
   Center, are_around, are_close, close_nodes_have_middle, edge_center, edges_between, is_middle,
   node_center, nodes_around_are_close, width_to,
 }
-import ./paths { Stop, are_stops_of, are_under, leads_to_hit, walk_back }
+import ./paths { Stop, are_stops_of, are_under, each_hit_has_a_stop, walk_back }
 import ./postings { Hit, has_word }
 import ./tree { NodeId, Tree, most_tokens }
 

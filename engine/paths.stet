@@ -84,3 +84,17 @@ pub spec fn has_own_hits(stop: Stop, hits: [Hit]) -> Bool {
       if hit.node == stop.node { stop.hits.has(hit) }
     }
 }
+
+// A walk never passes a hit without stopping at its node.
+pub proof fn each_hit_has_a_stop(tree: Tree, top: Int, hits: [Hit], stops: [Stop]) {
+  require are_stops_of(tree, top, hits, stops)
+  require every hit in hits { tree.is_within(hit.node, top) }
+  claim every hit in hits {
+    any stop in stops { stop.node == hit.node }
+  }
+
+  // A node is in its own branch, so a hit's node is one of those that lead to it.
+  prove every hit in hits {
+    tree.is_within(hit.node, hit.node) and leads_to_hit(tree, hit.node, hits)
+  }
+}

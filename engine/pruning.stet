@@ -1,5 +1,7 @@
 // Cuts an answer's branch down to its matches and the nodes that connect them.
-import ./paths { Stop, are_under, leads_to_hit, walk_back }
+part proofs/pruning
+
+import ./paths { Stop, are_stops_of, are_under, each_hit_has_a_stop, leads_to_hit, walk_back }
 import ./postings { Hit, are_in_order }
 import ./tree { NodeId, Tree }
 
@@ -92,27 +94,8 @@ pub fn prune(tree: Tree, top: NodeId, hits: [Hit], words: [Str]) -> Branch {
       }
     }
 
-    prove every hit in hits {
-      tree.is_within(hit.node, hit.node) and leads_to_hit(tree, hit.node, hits)
-    }
-
-    prove every hit in hits {
-      hit.node <= stop.node or (at > 0 and hit.node >= stops[at - 1].node)
-    }
-
-    prove every id: NodeId {
-      every position: Size {
-        every word: Text {
-          has_hit(stop.hits, words, id, position, word)
-            == (id == stop.node and has_hit(hits, words, id, position, word))
-        }
-      }
-    }
-
-    prove every branch in waiting { leads_to_hit(tree, tree.nodes[branch.id].parent, hits) }
-
-    prove every branch in waiting { tree.nodes[branch.id].parent <= stop.node }
-
+    proof stop_has_the_next_hits(tree, top, hits, words, stops, at)
+    proof no_parent_is_passed(tree, top, hits, stops, at, waiting)
     add_parent(edit waiting, tree, stop, words)
   }
 

@@ -2,7 +2,7 @@
 part proofs/scope
 
 import ./options { Confinement, Options }
-import ./paths { Stop, are_stops_of, leads_to_hit, walk_back }
+import ./paths { Stop, are_stops_of, each_hit_has_a_stop, walk_back }
 import ./postings { Hit, are_distinct, are_in_order }
 import ./tree { FlatNode, NodeId, Tree }
 

@@ -100,9 +100,7 @@ proof fn holders_have_the_hits(
   claim (holders.size > 0) == has_word(choice.hits, word)
   claim hold_just_the_hits(choice.hits, stops, word, holders)
 
-  prove every hit in choice.hits {
-    tree.is_within(hit.node, hit.node) and leads_to_hit(tree, hit.node, choice.hits)
-  }
+  each_hit_has_a_stop(tree, choice.node, choice.hits, stops)
 }
 
 spec fn hold_just_the_hits(hits: [Hit], stops: [Stop], word: Int, holders: [Size]) -> Bool {

@@ -92,9 +92,7 @@ proof fn no_hit_is_passed(tree: Tree, hits: [Hit], stops: [Stop], at: Int) {
     hit.node <= reached(stops, at + 1) or (at >= 0 and hit.node >= stops[at].node)
   }
 
-  prove every hit in hits {
-    tree.is_within(hit.node, hit.node) and leads_to_hit(tree, hit.node, hits)
-  }
+  each_hit_has_a_stop(tree, 0, hits, stops)
 }
 
 proof fn entering_keeps_track(
