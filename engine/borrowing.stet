@@ -11,7 +11,7 @@ pub fn borrowed_by(tree: Tree, lenders: Lenders, choice: Choice, words: [Str]) -
   claim result.size == choice.borrow_count and lists_loans(tree, lenders, words, choice, result)
 
   if choice.borrow_count == 0 {
-    proof no_loans_are_listed(tree, lenders, words, choice, [])
+    proof no_loans_are_listed(tree, lenders, words, choice)
     return []
   }
 
@@ -58,15 +58,11 @@ pub spec fn describe(tree: Tree, words: [Str], borrowed: [Borrowed], loans: [Hit
   }
 }
 
-proof fn no_loans_are_listed(
-  tree: Tree,
-  lenders: Lenders,
-  words: [Str],
-  choice: Choice,
-  loans: [Hit],
-) {
-  require lacking_count(choice.hits, words.size) == 0 and loans.size == 0
+proof fn no_loans_are_listed(tree: Tree, lenders: Lenders, words: [Str], choice: Choice) {
+  require lacking_count(choice.hits, words.size) == 0
   claim lists_loans(tree, lenders, words, choice, [])
 
+  // It has every word, so the empty list has just its loans.
   prove every word in 0..words.size { has_word(choice.hits, word) }
+  prove lenders.are_loans(choice.node, choice.hits, words.size, [])
 }

@@ -76,7 +76,3 @@ pub proof fn close_nodes_have_middle(tree: Tree, top: Int, nodes: [NodeId], widt
 
   climb_to_middle(tree, top, nodes, width, deepest(tree, top, nodes), 0)
 }
-
-pub proof fn same_both_ways(tree: Tree, a: Int, b: Int) {
-  claim edges_between(tree, a, b) == edges_between(tree, b, a)
-}
