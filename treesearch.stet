@@ -256,7 +256,8 @@ pub fn Index.search_with(
   answers
 }
 
-// The nodes that answer, and the best of them in order. `words` has each query word once.
+// What both searches build their answers from: the nodes that answer, and the best of them in
+// order. `words` has each query word once.
 type Shortlist { words: List<Str>, lenders: Lenders, choices: List<Choice>, best: List<Ranked> }
 
 fn Index.shortlist(self, words: [Str], kinds: [Str], options: Options, limit: Size?) -> Shortlist {

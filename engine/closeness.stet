@@ -37,6 +37,7 @@ pub fn spread(tree: Tree, choice: Choice, word_count: Size) -> Size {
 
     proof holders_have_the_hits(tree, choice, stops, word, holders)
     if holders.is_empty() {
+      // A word that has no hit isn't measured, so the widths already take it in.
       prove every i in 0..stops.size {
         are_widths(layout, i, word + 1, around_node[i], around_edge[i])
       } by {
@@ -108,6 +109,7 @@ fn parents_of(tree: Tree, stops: [Stop]) -> List<Size> {
     waiting.push(at)
   }
 
+  // Each stop but the top has had its parent go by, so only the top is still waiting.
   prove every child in 0..stops.size - 1 {
     has_parent(tree, stops, child) and not waiting.has(child)
   }
@@ -154,6 +156,8 @@ fn distances_to(holders: [Size], parents: [Size]) -> List<Int> {
 
   longer_than_any_route = parents.size
   var distances = List<Int>.filled(parents.size, longer_than_any_route)
+
+  // No route visits a stop twice, so each stop has a holder within that distance.
   prove every at in 0..parents.size { is_near(holders, parents, at, longer_than_any_route) } by {
     routes_are_short(parents, at, holders[0])
   }
@@ -184,6 +188,7 @@ fn distances_to(holders: [Size], parents: [Size]) -> List<Int> {
     distances[at] = min(distances[at], distances[parent] + 1)
   }
 
+  // The distances are 0 at the holders, and change by at most 1 an edge, so none is too long.
   prove every at, distance in distances {
     every holder in holders { distance <= hops(parents, at, holder) }
   } by {

@@ -42,6 +42,8 @@ pub fn walk_back(tree: Tree, top: NodeId, hits: [Hit]) -> List<Stop> {
     while unread > 0 and hits[unread - 1].node == node { unread -= 1 }
 
     stops.push(Stop { node, hits: hits[unread..end] })
+
+    // The hits are in order, so the run that was just read has all of this node's.
     prove has_own_hits(stops[stops.size - 1], hits)
     if node == top { return stops }
 

@@ -15,6 +15,7 @@ spec fn as_full(answer: Answer) -> FullAnswer {
   FullAnswer { branch: answer.branch, spread: answer.spread, span: answer.span, borrowed: [] }
 }
 
+// Whether an answer is all that it should be for its entry in the shortlist.
 spec fn is_answer_for(search: Search, entry: Ranked, answer: FullAnswer) -> Bool {
   is_cut_from(search.index.tree, answer.branch)
     and shows_right_matches(search, answer.branch, answer.left_out)
