@@ -137,7 +137,7 @@ pub fn Index.search(self, words: [Str], kinds: [Str], limit: Size? = none) -> Li
     }
   }
 
-  // A node that qualifies is only left out if the limit is taken up by better ones.
+  // A limit is never exceeded. A node that qualifies is only left out if better ones fill it.
   claim if limit is some(most) { result.size <= most }
   claim every id in 0..@tree.nodes.size {
     if search.qualifies(id) and not result.any(answer => answer.branch.id == id) {
@@ -220,7 +220,7 @@ pub fn Index.search_with(
     }
   }
 
-  // A node that qualifies is only left out if the limit is taken up by better ones.
+  // A limit is never exceeded. A node that qualifies is only left out if better ones fill it.
   claim if limit is some(most) { result.size <= most }
   claim every id in 0..@tree.nodes.size {
     if search.qualifies(id) and not result.any(answer => answer.branch.id == id) {
